@@ -1,0 +1,3 @@
+# envelope
+
+A command that finds the worst shear, moment and deflection along a continuous beam.

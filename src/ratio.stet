@@ -1,0 +1,100 @@
+// Exact fractions of any size. Nothing in this program is rounded until it's printed.
+import big { Integer }
+
+// A Ratio needn't be in lowest terms, so test two of them with `is_below` or `equals`, not `==`.
+pub data Ratio { numerator: Integer, denominator: Integer } where denominator.sign() > 0
+
+pub fn Ratio.new(numerator: Int, denominator: Int = 1) -> Ratio {
+  require denominator > 0
+
+  Ratio { numerator: Integer.from_int(numerator), denominator: Integer.from_int(denominator) }
+}
+
+pub fn gcd(a: Integer, b: Integer) -> Integer { a.magnitude.gcd(b.magnitude).to_integer() }
+
+// Divides by a number that's known to be a factor.
+pub fn exact_quotient(dividend: Integer, factor: Integer) -> Integer {
+  claim result.value() * factor.value() == dividend.value()
+
+  division = dividend.div_rem_truncated(factor) else panic("a factor is never zero")
+  if not division.remainder.is_zero() { panic("a factor leaves no remainder") }
+  division.quotient
+}
+
+fn in_lowest_terms(numerator: Integer, denominator: Integer) -> Ratio {
+  common = gcd(numerator, denominator).mul_int(denominator.sign())
+  Ratio {
+    numerator: exact_quotient(numerator, common),
+    denominator: exact_quotient(denominator, common),
+  }
+}
+
+pub fn Ratio.sign(self) -> Int { @numerator.sign() }
+
+pub fn Ratio.negated(self) -> Ratio { Ratio { ..self, numerator: @numerator.neg() } }
+
+pub fn Ratio.plus(self, other: Ratio) -> Ratio {
+  in_lowest_terms(
+    @numerator.mul(other.denominator).add(other.numerator.mul(@denominator)),
+    @denominator.mul(other.denominator),
+  )
+}
+
+pub fn Ratio.minus(self, other: Ratio) -> Ratio { @plus(other.negated()) }
+
+pub fn Ratio.times(self, other: Ratio) -> Ratio {
+  in_lowest_terms(@numerator.mul(other.numerator), @denominator.mul(other.denominator))
+}
+
+pub fn Ratio.over(self, divisor: Ratio) -> Ratio {
+  require divisor.sign() != 0
+
+  in_lowest_terms(@numerator.mul(divisor.denominator), @denominator.mul(divisor.numerator))
+}
+
+pub fn Ratio.is_below(self, other: Ratio) -> Bool {
+  claim result
+    == (@numerator.value() * other.denominator.value()
+      < other.numerator.value() * @denominator.value())
+
+  @numerator.mul(other.denominator).compare(other.numerator.mul(@denominator)) < 0
+}
+
+pub fn Ratio.equals(self, other: Ratio) -> Bool {
+  @numerator.mul(other.denominator) == other.numerator.mul(@denominator)
+}
+
+fn power_of_ten(exponent: Size) -> Integer { Integer.from_int(10).pow(exponent) }
+
+// Without a limit, a few typed digits could ask for a number that fills the memory.
+pub const max_exponent = 999
+
+// Reads a decimal such as 12, -0.35 or 2.1e5.
+pub fn Ratio.parse(text: Str) -> Ratio? {
+  lowered = text.lower_ascii()
+  (mantissa, exponent_text) = lowered.cut('e')
+  exponent = try (exponent_text else "0").to_int()
+  if not (-max_exponent <= exponent <= max_exponent) { return none }
+
+  (whole, after_point) = mantissa.cut('.')
+  places = after_point else ""
+  if not places.bytes.all(byte => byte.is_digit()) { return none }
+  digits = try Integer.parse_decimal("{whole}{places}")
+
+  shift = exponent - places.size
+  if shift >= 0 {
+    Ratio { numerator: digits.mul(power_of_ten(shift)), denominator: Integer.from_int(1) }
+  } else {
+    in_lowest_terms(digits, power_of_ten(-shift))
+  }
+}
+
+// Rounds to the nearest, with ties going away from zero. What rounds to zero has no minus sign.
+pub fn Ratio.to_fixed(self, places: Size) -> Text {
+  rounded = @numerator.mul(power_of_ten(places)).div_rounded(@denominator, :half_up)
+    else panic("a denominator is never zero")
+  sign = if rounded.negative { "-" } else { "" }
+  digits = rounded.magnitude.decimal().pad_start(places + 1, '0')
+  point = digits.size - places
+  if places == 0 { "{sign}{digits}" } else { "{sign}{digits[..point]}.{digits[point..]}" }
+}

@@ -1,0 +1,37 @@
+type Top = Int where -1000 <= it <= 1000
+type Bottom = Int where 1 <= it <= 1000
+
+test "arithmetic agrees with the school rules" (a: Top, b: Bottom, c: Top, d: Bottom) {
+  left = Ratio(a, b)
+  right = Ratio(c, d)
+  expect left.plus(right).equals(Ratio(a * d + c * b, b * d))
+  expect left.minus(right).equals(Ratio(a * d - c * b, b * d))
+  expect left.times(right).equals(Ratio(a * c, b * d))
+  expect left.is_below(right) == (a * d < c * b)
+  expect left.equals(right) == (a * d == c * b)
+  if c != 0 { expect left.over(right).times(right).equals(left) }
+}
+
+test "decimals are read exactly" {
+  expect Ratio.parse("12") == Ratio(12)
+  expect Ratio.parse("-0.35") == Ratio(-7, 20)
+  expect Ratio.parse("+.5") == Ratio(1, 2)
+  expect Ratio.parse("3.") == Ratio(3)
+  expect Ratio.parse("2.1e5") == Ratio(210_000)
+  expect Ratio.parse("25E-3") == Ratio(1, 40)
+  expect Ratio.parse("1e999") is not none
+}
+
+test "anything else isn't a number" {
+  text =
+    each("", ".", "-", "e3", "1e", "1,5", "1.2.3", ".-5", "1e1.5", "nan", "inf", "6m", "1e1000")
+  expect Ratio.parse(text) is none
+}
+
+test "printing rounds to the nearest" {
+  expect Ratio(2, 3).to_fixed(3) == "0.667"
+  expect Ratio(-1, 80).to_fixed(3) == "-0.013"
+  expect Ratio(-1, 3000).to_fixed(3) == "0.000"
+  expect Ratio(19_999, 2000).to_fixed(3) == "10.000"
+  expect Ratio(5, 2).to_fixed(0) == "3"
+}
