@@ -1,0 +1,49 @@
+// A beam and its loads. Lengths are in m, forces in kN and stiffness in kN·m². Loads act downward.
+import ./ratio { Ratio }
+import ./supports { Support, instability }
+
+pub type Positive = Ratio where it.sign() > 0
+
+// Distances are from the left end of the load's own span.
+pub type Load = point(force: Ratio, at: Ratio) | uniform(intensity: Ratio, from: Ratio, to: Ratio)
+
+pub data Span {
+  length: Positive,
+  stiffness: Positive,
+  dead: List<Load> = [],
+  live: List<Load> = [],
+}
+
+// The multipliers for the two types of load.
+pub data Combination { name: Text, dead: Ratio, live: Ratio }
+
+pub type Combinations = List<Combination> where it.size > 0
+
+// Span i runs from support i to support i + 1. An end or a joint that nothing holds has a `free`
+// support.
+pub type Beam { pub readonly spans: List<Span>, pub readonly supports: List<Support> }
+  claim @spans.size > 0 and @supports.size == @spans.size + 1
+  claim instability(@supports) is none
+
+// Fails with an Instability if the beam could drop or pivot.
+pub fn Beam.new(take spans: List<Span>, take supports: List<Support>) -> Beam {
+  require spans.size > 0, supports.size == spans.size + 1
+  claim succeeds == (instability(old supports) is none)
+
+  if instability(supports) is some(movement) { fail movement }
+  Beam { spans, supports }
+}
+
+// Returns each support's distance from the beam's left end.
+pub fn Beam.support_positions(self) -> List<Ratio> {
+  var positions: List<Ratio> = [Ratio(0)]
+  for index, span in @spans { positions.push(positions[index].plus(span.length)) }
+  positions
+}
+
+test "a beam is only made if it's stable" {
+  span = Span { length: Ratio(5, 2), stiffness: Ratio(1) }
+  expect Beam([span, span], [:free, :pin, :free]) fails :pivots(1)
+  expect Beam([span, span], [:free, :pin, :roller]).support_positions()
+    == [Ratio(0), Ratio(5, 2), Ratio(5)]
+}
