@@ -1,0 +1,133 @@
+// Reads the file that describes a beam, from its left end to its right. README.md gives the layout.
+import ./beam { Beam, Combination, Combinations, Load, Positive, Span }
+import ./ratio { Ratio }
+import ./supports { Support }
+
+pub data Problem { beam: Beam, combinations: Combinations }
+
+// `line` is none if the mistake is something that the whole file lacks.
+pub data Mistake { line: Int?, message: Text }
+
+// Fails with a Mistake, or with an Instability if the file is sound but the beam isn't.
+pub fn parse(text: Str) -> Problem {
+  var draft = Draft {}
+  for index, line in text.trim_prefix("\u{feff}").lines() {
+    (content, _comment) = line.cut('#')
+    draft.add_line(content.words().list()) catch e {
+      fail Mistake { line: index + 1, message: e.message }
+    }
+  }
+
+  Draft { spans, supports, combinations } = take draft
+  if spans.is_empty() { fail mistake("there are no spans") }
+  if supports.size != spans.size + 1 {
+    fail mistake("the last span needs a support after it, which is `support free` for an overhang")
+  }
+
+  if combinations.is_empty() {
+    fail mistake("there are no combinations. Add one, such as `combination ULS dead 1.35 live 1.5`")
+  }
+
+  Problem { beam: Beam(spans, supports), combinations }
+}
+
+fn mistake(message: Str) -> Mistake { Mistake { line: none, message } }
+
+type Draft {
+  spans: List<Span> = [],
+  supports: List<Support> = [],
+  combinations: List<Combination> = [],
+}
+
+fn Draft.add_line(edit self, words: [Str]) {
+  keyword = words.first() else return
+  match keyword {
+    "support" => @add_support(words[1..])
+    "span" => @add_span(words[1..])
+    "dead" | "live" => @add_load(keyword == "live", words[1..])
+    "combination" => @add_combination(words[1..])
+    else => fail mistake("expected support, span, dead, live or combination, but found `{keyword}`")
+  }
+}
+
+// True between a span's line and that of the support at its right end.
+fn Draft.is_in_span(self) -> Bool { @spans.size > 0 and @spans.size == @supports.size }
+
+fn Draft.add_support(edit self, words: [Str]) {
+  usage = "expected `support` and then pin, roller, fixed or free"
+  [name] = words else fail mistake(usage)
+  support = Support.from_name(name) else fail mistake(usage)
+  if @supports.size > @spans.size { fail mistake("two supports need a span between them") }
+  @supports.push(support)
+}
+
+fn Draft.add_span(edit self, words: [Str]) {
+  [length, "EI" | "ei", stiffness] = words else fail mistake("expected `span LENGTH EI STIFFNESS`")
+  if @supports.size == @spans.size {
+    fail mistake("a span needs a support before it, which is `support free` if nothing holds it")
+  }
+
+  @spans.push(Span { length: positive("length", length), stiffness: positive("EI", stiffness) })
+}
+
+fn Draft.add_load(edit self, is_live: Bool, words: [Str]) {
+  if not @is_in_span() {
+    fail mistake("a load goes after its span's line, before the next support")
+  }
+
+  edit span = @spans[@spans.size - 1]
+  load = parse_load(words, span.length)
+  if is_live { span.live.push(load) } else { span.dead.push(load) }
+}
+
+fn parse_load(words: [Str], length: Ratio) -> Load {
+  match words {
+    ["point", force, "at", at] => :point(number(force), distance(at, length))
+    ["uniform", intensity] => :uniform(number(intensity), Ratio(0), length)
+    ["uniform", intensity, "from", start, "to", end] => {
+      from = distance(start, length)
+      to = distance(end, length)
+      if not from.is_below(to) { fail mistake("`from` must be less than `to`") }
+      :uniform(number(intensity), from, to)
+    }
+    else => fail mistake(
+      "expected a load: `uniform LOAD`, `uniform LOAD from X to X` or `point LOAD at X`"
+    )
+  }
+}
+
+fn Draft.add_combination(edit self, words: [Str]) {
+  combination = match words {
+    [name, "dead", dead, "live", live] | [name, "live", live, "dead", dead] => Combination {
+      name,
+      dead: number(dead),
+      live: number(live),
+    }
+    [name, "dead", dead] => Combination { name, dead: number(dead), live: Ratio(0) }
+    [name, "live", live] => Combination { name, dead: Ratio(0), live: number(live) }
+    else => fail mistake("expected `combination NAME dead MULTIPLIER live MULTIPLIER`")
+  }
+
+  if @combinations.any(other => other.name == combination.name) {
+    fail mistake("there's already a combination named `{combination.name}`")
+  }
+
+  @combinations.push(combination)
+}
+
+fn number(word: Str) -> Ratio {
+  Ratio.parse(word) else fail mistake("expected a number such as 4.5 or 2.1e5, but found `{word}`")
+}
+
+fn positive(what: Str, word: Str) -> Positive {
+  Positive.of(number(word)) else fail mistake("a span's {what} must be more than 0")
+}
+
+fn distance(word: Str, length: Ratio) -> Ratio {
+  at = number(word)
+  if at.sign() < 0 or length.is_below(at) {
+    fail mistake("{word} is outside the span. Distances are from the span's own left end")
+  }
+
+  at
+}

@@ -1,0 +1,84 @@
+const sample = """
+  # A span and an overhang.
+  support fixed
+  span 6 EI 4.2e4   # the main span
+    dead uniform 12
+    live point 20 at 2.5
+  support roller
+  span 1.5 ei 900
+    live uniform -3 from 0.5 to 1.5
+  support free
+
+  combination ULS dead 1.35 live 1.5
+  combination backward live 1 dead 0.9
+  combination 1.4D dead 1.4
+  combination L live 1
+  """
+
+test "every kind of line is read" {
+  problem = parse(each(sample, "\u{feff}" + sample.replace("\n", "\r\n")))
+  expect problem.beam.supports == [:fixed, :roller, :free]
+  expect problem.beam.spans == [
+    Span {
+      length: Ratio(6),
+      stiffness: Ratio(42_000),
+      dead: [:uniform(Ratio(12), Ratio(0), Ratio(6))],
+      live: [:point(Ratio(20), Ratio(5, 2))],
+    },
+    Span {
+      length: Ratio(3, 2),
+      stiffness: Ratio(900),
+      live: [:uniform(Ratio(-3), Ratio(1, 2), Ratio(3, 2))],
+    },
+  ]
+  expect problem.combinations == [
+    Combination { name: "ULS", dead: Ratio(27, 20), live: Ratio(3, 2) },
+    Combination { name: "backward", dead: Ratio(9, 10), live: Ratio(1) },
+    Combination { name: "1.4D", dead: Ratio(7, 5), live: Ratio(0) },
+    Combination { name: "L", dead: Ratio(0), live: Ratio(1) },
+  ]
+}
+
+// Makes one change to the sample, and expects it to be refused.
+fn expect_mistake(correct: Str, wrong: Str, line: Int?, message_part: Str) {
+  _ = parse(sample.replace(correct, wrong)) catch Mistake(found) {
+    expect found.line == line
+    expect found.message.contains(message_part)
+    return
+  }
+
+  panic("the file was accepted")
+}
+
+test "a mistake is reported with its line" {
+  expect_mistake("dead uniform", "snow uniform", 4, "but found `snow`")
+  expect_mistake("roller", "spring", 6, "pin, roller, fixed or free")
+  expect_mistake("span 6 EI 4.2e4", "span 6", 3, "span LENGTH EI STIFFNESS")
+  expect_mistake("span 6", "span 0", 3, "length must be more than 0")
+  expect_mistake("4.2e4", "-1", 3, "EI must be more than 0")
+  expect_mistake("uniform 12", "uniform 12kN", 4, "but found `12kN`")
+  expect_mistake("uniform 12", "uniform 12 14", 4, "expected a load")
+  expect_mistake("at 2.5", "at 6.001", 5, "outside the span")
+  expect_mistake("from 0.5", "from -0.5", 8, "outside the span")
+  expect_mistake("from 0.5", "from 1.5", 8, "must be less than")
+  expect_mistake("live 1.5", "dead 1.5", 11, "expected `combination NAME")
+  expect_mistake("backward", "ULS", 12, "already a combination named `ULS`")
+}
+
+test "supports and spans have to take turns" {
+  expect_mistake("support fixed", "", 3, "needs a support before it")
+  expect_mistake("support roller", "", 7, "needs a support before it")
+  expect_mistake("support roller", "support roller\nsupport pin", 7, "a span between them")
+  expect_mistake("support roller", "support roller\ndead uniform 1", 7, "after its span's line")
+  expect_mistake("support fixed", "dead uniform 1", 2, "after its span's line")
+  expect_mistake("support free", "", none, "needs a support after it")
+}
+
+test "a file needs a span and a combination" {
+  expect_mistake(sample, "", none, "no spans")
+  expect_mistake("combination", "#", none, "no combinations")
+}
+
+test "an unstable beam isn't read" {
+  expect parse(sample.replace("fixed", "free")) fails :pivots(1)
+}
