@@ -1,3 +1,5 @@
+import ./model
+
 const sample = """
   # A span and an overhang.
   support fixed
@@ -81,4 +83,13 @@ test "a file needs a span and a combination" {
 
 test "an unstable beam isn't read" {
   expect parse(sample.replace("fixed", "free")) fails :pivots(1)
+}
+
+test "a beam is refused just when the model can't solve it" (sketch: model.Sketch) {
+  file = sketch.file() + "combination all dead 1 live 1"
+  if sketch.solve(1.0, 1.0, 0) is none {
+    expect parse(file) fails :drops | :pivots(_)
+  } else {
+    expect parse(file).beam.spans.size == sketch.spans.size
+  }
 }
