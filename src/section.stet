@@ -25,6 +25,15 @@ pub fn Section.get(self, quantity: Quantity) -> edit Effect {
   }
 }
 
+pub fn Section.reduced(self) -> Section {
+  Section {
+    shear: @shear.reduced(),
+    moment: @moment.reduced(),
+    slope: @slope.reduced(),
+    deflection: @deflection.reduced(),
+  }
+}
+
 // Shear jumps at a point load, so a place says on which side of such a load it is.
 pub type Side = left | right
 

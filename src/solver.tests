@@ -1,0 +1,59 @@
+import big { Integer }
+import ./beam { Span }
+import ./beam_file
+import ./model { Cut, Sketch, is_close }
+
+fn Effect.live_part(self, span: Int) -> Ratio {
+  Ratio { numerator: @live.get(span) else Integer.from_int(0), denominator: @denominator }
+}
+
+fn Ratio.float(self) -> F64 {
+  @numerator.divide_to_float(@denominator) else panic("too large")
+}
+
+// The model's cuts are inside any point load on a span's end, so these tests leave out shear.
+fn expect_close(section: Section, cut: Cut, part: fn(Effect) -> Ratio) {
+  expect is_close(part(section.moment).float(), cut.moment)
+  expect is_close(part(section.deflection).float(), cut.deflection)
+}
+
+test "each load's part matches the model's answer for that load alone" (sketch: Sketch) {
+  dead = sketch.solve(1.0, 0.0, 0) else return
+  live = List.filled_by(
+    sketch.spans.size,
+    span => sketch.solve(0.0, 1.0, 1 << span) else panic("stable"),
+  )
+  beam = beam_file.parse(sketch.file() + "combination all dead 1 live 1").beam
+  var visited = 0
+  solve(beam, (span, start, end) => {
+    expect span == visited
+    visited += 1
+    expect_close(start, dead.starts[4 * span], effect => effect.dead_part())
+    expect_close(end, dead.ends[4 * span + 3], effect => effect.dead_part())
+    for loaded, solution in live {
+      expect_close(start, solution.starts[4 * span], effect => effect.live_part(loaded))
+      expect_close(end, solution.ends[4 * span + 3], effect => effect.live_part(loaded))
+    }
+  })
+
+  expect visited == sketch.spans.size
+}
+
+test "three equal spans have exactly the textbook's support moments" {
+  span = Span {
+    length: Ratio(1),
+    stiffness: Ratio(7),
+    live: [:uniform(Ratio(1), Ratio(0), Ratio(1))],
+  }
+
+  var moments = List<Effect>()
+  solve(Beam([span, span, span], [:pin, :roller, :roller, :roller]), (_, _, end) => {
+    moments.push(end.moment)
+  })
+
+  expect moments[0].live_part(0).equals(Ratio(-1, 15))
+  expect moments[0].live_part(1).equals(Ratio(-1, 20))
+  expect moments[0].live_part(2).equals(Ratio(1, 60))
+  expect moments[1].full_live_part().equals(Ratio(-1, 10))
+  expect moments[2].is_zero()
+}
