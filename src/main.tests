@@ -1,0 +1,147 @@
+// These tests run the real main on a simulated machine.
+import server/scenarios { CommandResult, run_command }
+
+// With w = 10 kN/m and L = 4 m on two equal spans, the textbook's values for each span's load are
+// -wL²/16 = -10 over the middle support, and 7wL/16, 10wL/16 and -wL/16 at the three supports.
+const two_spans = """
+  support pin
+  span 4 EI 1000
+    dead uniform 10
+    live uniform 10
+  support roller
+  span 4 EI 1000
+    dead uniform 10
+    live uniform 10
+  support roller
+  combination full dead 1 live 2
+  combination light dead 0.5
+  """
+
+fn run(arguments: Str, input: Str) -> CommandResult {
+  var result = CommandResult {}
+  scenarios.run(main, autostart: false, files: [("two.beam", two_spans)], () => {
+    result = run_command(arguments, input: input)
+  })
+
+  result
+}
+
+test "the whole report on two equal spans" with scenarios {
+  expected = """
+    Combinations
+    name    dead   live
+    full   1.000  2.000
+    light  0.500  0.000
+
+    Peaks among the points listed below
+                              value  span  x (m)  combination  loaded spans
+    Shear (kN)       highest   75.0     2   4.0   full         1,2
+    Shear (kN)       lowest   -75.0     1   4.0   full         1,2
+    Moment (kNm)     highest   40.0     1   2.0   full         1
+    Moment (kNm)     lowest   -60.0     1   4.0   full         1,2
+    Deflection (mm)  highest   60.0     1   2.0   full         1
+    Deflection (mm)  lowest    -6.7     1   2.0   full         2
+
+    Support forces (kN), positive upward
+    support  type    highest  combination  loaded spans  lowest  combination  loaded spans
+          1  pin        50.0  full         1                7.5  light        none
+          2  roller    150.0  full         1,2             25.0  light        none
+          3  roller     50.0  full         2                7.5  light        none
+
+    Balance of the unfactored support forces (kN)
+                dead  live on every span
+    support 1   15.0                15.0
+    support 2   50.0                50.0
+    support 3   15.0                15.0
+    total load  80.0                80.0
+    Before rounding, forces and moments balance exactly under every arrangement of live load.
+
+    Shear (kN), positive where the forces to the left push up
+    span  x (m)  highest  combination  loaded spans  lowest  combination  loaded spans
+       1   0.0      50.0  full         1                7.5  light        none
+       1   2.0      -2.5  light        none           -15.0  full         1,2
+       1   4.0     -12.5  light        none           -75.0  full         1,2
+       2   4.0      75.0  full         1,2             12.5  light        none
+       2   6.0      15.0  full         1,2              2.5  light        none
+       2   8.0      -7.5  light        none           -50.0  full         2
+
+    Moment (kNm), positive where the beam sags
+    span  x (m)  highest  combination  loaded spans  lowest  combination  loaded spans
+       1   0.0       0.0  full         none             0.0  full         none
+       1   2.0      40.0  full         1                0.0  full         2
+       1   4.0     -10.0  light        none           -60.0  full         1,2
+       2   4.0     -10.0  light        none           -60.0  full         1,2
+       2   6.0      40.0  full         2                0.0  full         1
+       2   8.0       0.0  full         none             0.0  full         none
+
+    Deflection (mm), positive where the beam moves down
+    span  x (m)  highest  combination  loaded spans  lowest  combination  loaded spans
+       1   0.0       0.0  full         none             0.0  full         none
+       1   2.0      60.0  full         1               -6.7  full         2
+       1   4.0       0.0  full         none             0.0  full         none
+       2   4.0       0.0  full         none             0.0  full         none
+       2   6.0      60.0  full         2               -6.7  full         1
+       2   8.0       0.0  full         none             0.0  full         none
+
+    """
+  expect run("two.beam --divisions 2 --decimals 1", "") == CommandResult { stdout: expected }
+}
+
+test "a fixed support has a moment, and a point load has a row on each side" with scenarios {
+  beam = "support fixed\nspan 3 EI 1000\nlive point 10 at 2\nsupport free\ncombination L live 1"
+  report = run("- --divisions 1", beam).stdout
+  expect report.contains("""
+    Support moments (kNm), positive counterclockwise
+    support  type   highest  combination  loaded spans  lowest  combination  loaded spans
+          1  fixed   20.000  L            1              0.000  L            none
+    """)
+  expect report.contains("   1  2.000L   10.000  L            1 ")
+  expect report.contains("   1  2.000R    0.000  L            none ")
+}
+
+fn refused(exit_code: u8, message: Str) -> CommandResult {
+  CommandResult { exit_code, stderr: "envelope: {message}\n" }
+}
+
+test "a beam that can drop gets an explanation and no results" with scenarios {
+  expect run("-", two_spans.replace("pin", "free").replace("roller", "free")) == refused(
+    1,
+    "unstable: the beam can drop freely, as every support is free. "
+      + "It needs one fixed support, or two that are pins or rollers",
+  )
+}
+
+test "so does a beam that can pivot, even if its loads are even about the pivot" with scenarios {
+  seesaw = two_spans.replace("pin", "free").replace("roller\ncombination", "free\ncombination")
+  expect run("-", seesaw) == refused(
+    1,
+    "unstable: the beam can pivot freely about support 2, its only support. "
+      + "Make that one fixed, or add a second pin or roller",
+  )
+}
+
+test "a mistake in the file gets its line and no results" with scenarios {
+  expect run("-", two_spans.replace("span 4", "span -4"))
+    == refused(1, "line 2: a span's length must be more than 0")
+}
+
+test "an empty file is a mistake" with scenarios {
+  expect run("-", "") == refused(1, "there are no spans")
+}
+
+test "a missing file exits with 2" with scenarios {
+  expect run("x", "") == refused(2, "\"x\": no such file or folder")
+}
+
+test "so does a wrong option" with scenarios {
+  expect run("two.beam --divisions 0", "") is CommandResult { exit_code: 2, stdout: "", .. }
+}
+
+// Every file that's accepted also has to pass the balance check.
+test "a damaged file is analyzed or refused, and never crashes" (position: u16, byte: u8?) {
+  var bytes = copy two_spans.bytes
+  index = Int(position) % bytes.size
+  if byte is some(new_byte) { bytes[index] = new_byte } else { bytes.truncate(index) }
+  problem = beam_file.parse(bytes.utf8_lossy()) catch _ { return }
+  expect analyze(problem.beam, problem.combinations, 2).spans.size == problem.beam.spans.size
+}

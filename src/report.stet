@@ -1,0 +1,183 @@
+// Lays an analysis out as text. Spans and supports are numbered from 1.
+import unicode { Align, format_table }
+import ./analysis { Analysis, PointResult }
+import ./beam { Combination }
+import ./envelope { Envelope, Extreme }
+import ./ratio { Ratio, max_exponent }
+import ./span_list
+import ./supports { Support }
+
+pub type Decimals = Int where 0 <= it <= max_exponent
+
+// `scale` converts from the analysis's units.
+table Measure | title: Str   | unit: Str | scale: Int | sign_rule: Str {
+  shear       | "Shear"      | "kN"      | 1          | "the forces to the left push up"
+  moment      | "Moment"     | "kNm"     | 1          | "the beam sags"
+  deflection  | "Deflection" | "mm"      | 1000       | "the beam moves down"
+}
+
+fn Measure.of(self, result: PointResult) -> read Envelope {
+  match self {
+    :shear => result.shear
+    :moment => result.moment
+    :deflection => result.deflection
+  }
+}
+
+pub data Report {
+  supports: [Support],
+  combinations: [Combination],
+  analysis: read Analysis,
+  decimals: Decimals,
+}
+
+pub fn Report.text(self) -> Text {
+  var blocks: List<Text> = [@multipliers(), @peaks(), @support_forces()]
+  if @analysis.supports.any(support => support.moment is not none) {
+    blocks.push(@support_moments())
+  }
+
+  blocks.push(@balance())
+  for measure in Measure.all { blocks.push(@along_beam(measure)) }
+  blocks.join("\n")
+}
+
+// Shows what the file's combinations were taken to mean, as a multiplier that's left out is 0.
+fn Report.multipliers(self) -> Text {
+  places = max(@decimals, 3)
+  var rows: List<List<Text>> = [["name", "dead", "live"]]
+  for combination in @combinations {
+    rows.push([
+      combination.name,
+      combination.dead.to_fixed(places),
+      combination.live.to_fixed(places),
+    ])
+  }
+
+  titled("Combinations", rows, [:left, :right, :right])
+}
+
+// Of points that tie, the leftmost is named.
+fn Report.peaks(self) -> Text {
+  var rows: List<List<Text>> = [["", "", "value", "span", "x (m)", "combination", "loaded spans"]]
+  for measure in Measure.all {
+    rows.push(@peak(measure, is_highest: true))
+    rows.push(@peak(measure, is_highest: false))
+  }
+
+  titled("Peaks among the points listed below", rows, [:left, :left, :right, :right, :right])
+}
+
+fn Report.peak(self, measure: Measure, is_highest: Bool) -> List<Text> {
+  var peak_span = 0, peak_point = 0
+  for span, results in @analysis.spans {
+    for point, result in results {
+      best = measure.of(@analysis.spans[peak_span][peak_point])
+      here = measure.of(result)
+      is_further = if is_highest {
+        best.highest.value.is_below(here.highest.value)
+      } else {
+        here.lowest.value.is_below(best.lowest.value)
+      }
+
+      if is_further { (peak_span, peak_point) = (span, point) }
+    }
+  }
+
+  result = @analysis.spans[peak_span][peak_point]
+  extreme = if is_highest { measure.of(result).highest } else { measure.of(result).lowest }
+  [
+    "{measure.title} ({measure.unit})",
+    if is_highest { "highest" } else { "lowest" },
+    @number(extreme.value, measure.scale),
+    "{peak_span + 1}",
+    @position(result),
+  ] + @cause(extreme)
+}
+
+const envelope_headings: List<Text> = [
+  "highest", "combination", "loaded spans", "lowest", "combination", "loaded spans",
+]
+
+const envelope_alignments: List<Align> = [:right, :left, :left, :right, :left, :left]
+
+fn Report.support_forces(self) -> Text {
+  var rows: List<List<Text>> = [["support", "type"] + envelope_headings]
+  for support in @analysis.supports {
+    rows.push(@support_name(support.index) + @envelope(support.force))
+  }
+
+  titled("Support forces (kN), positive upward", rows, [:right, :left] + envelope_alignments)
+}
+
+fn Report.support_moments(self) -> Text {
+  var rows: List<List<Text>> = [["support", "type"] + envelope_headings]
+  for support in @analysis.supports {
+    if support.moment is some(moment) {
+      rows.push(@support_name(support.index) + @envelope(moment))
+    }
+  }
+
+  title = "Support moments (kNm), positive counterclockwise"
+  titled(title, rows, [:right, :left] + envelope_alignments)
+}
+
+// The envelopes' forces come from different arrangements, so they don't add up to any load. This
+// table gives two sets of forces that do.
+fn Report.balance(self) -> Text {
+  var rows: List<List<Text>> = [["", "dead", "live on every span"]]
+  for support in @analysis.supports {
+    force = support.unfactored
+    rows.push(["support {support.index + 1}", @number(force.dead), @number(force.live)])
+  }
+
+  load = @analysis.total_load
+  rows.push(["total load", @number(load.dead), @number(load.live)])
+  titled("Balance of the unfactored support forces (kN)", rows, [:left, :right, :right])
+    + "Before rounding, forces and moments balance exactly under every arrangement of live load.\n"
+}
+
+fn Report.along_beam(self, measure: Measure) -> Text {
+  var rows: List<List<Text>> = [["span", "x (m)"] + envelope_headings]
+  for span, results in @analysis.spans {
+    for result in results {
+      rows.push(["{span + 1}", @position(result)] + @envelope(measure.of(result), measure.scale))
+    }
+  }
+
+  title = "{measure.title} ({measure.unit}), positive where {measure.sign_rule}"
+  titled(title, rows, [:right, :right] + envelope_alignments)
+}
+
+fn titled(title: Str, rows: [List<Text>], alignments: [Align]) -> Text {
+  "{title}\n{format_table(rows, alignments)}"
+}
+
+fn Report.envelope(self, envelope: Envelope, scale: Int = 1) -> List<Text> {
+  [envelope.highest, envelope.lowest].flat_map(
+    extreme => [@number(extreme.value, scale)] + @cause(extreme)
+  )
+}
+
+fn Report.cause(self, extreme: Extreme) -> List<Text> {
+  [@combinations[extreme.combination].name, span_list.describe(extreme.loaded)]
+}
+
+fn Report.support_name(self, index: Size) -> List<Text> { ["{index + 1}", @supports[index].name] }
+
+// The space after an unmarked position keeps the column's digits in line.
+fn Report.position(self, result: PointResult) -> Text {
+  mark = if not result.point.is_at_jump {
+    " "
+  } else if result.point.side == :left {
+    "L"
+  } else {
+    "R"
+  }
+
+  "{@number(result.position)}{mark}"
+}
+
+fn Report.number(self, value: Ratio, scale: Int = 1) -> Text {
+  Ratio { ..value, numerator: value.numerator.mul_int(scale) }.to_fixed(@decimals)
+}
