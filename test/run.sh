@@ -1,0 +1,57 @@
+#!/bin/sh
+# Runs the built program, $PROGRAM, in an empty folder.
+set -eu
+
+# Runs a command, saves what it prints in the files out and err, and checks its exit code.
+run() {
+  wanted=$1
+  shift
+  code=0
+  "$@" > out 2> err || code=$?
+  [ "$code" = "$wanted" ] || { echo "$*: exit code $code, not $wanted: $(cat err)"; exit 1; }
+}
+
+# Looks for some text in a file, however wide the gaps between its columns are.
+has() {
+  tr -s ' ' < "$1" | grep -qF -- "$2" || { echo "'$2' isn't in $1"; exit 1; }
+}
+
+# 401 equal spans have 2^401 patterns. In the middle, they act as an endless beam, whose worst
+# moments are wL²/12 in a span and -(1 + √3)wL²/24 over a support.
+awk 'BEGIN {
+  print "support pin"
+  for (i = 0; i < 401; i++) print "span 6 EI 42000\nlive uniform 10\nsupport roller"
+  print "combination L live 1"
+}' > equal.beam
+run 0 "$PROGRAM" equal.beam --decimals 6
+has out ' 201 1203.000000 30.000000 L 1,3,..,401 -15.000000 L 2,4,..,400'
+has out ' -40.980762 L 2,4,..,200,201,203,..,401'
+has out 'total load 0.000000 24060.000000'
+
+# Unequal spans make the exact numbers far longer. The program checks its own balance.
+awk 'BEGIN {
+  print "support free"
+  for (i = 1; i <= 150; i++) {
+    printf "span %d.%02d EI %d\n", 3 + i % 7, i * 37 % 100, 20000 + i * 7919 % 70000
+    print "dead point 10 at 1.3\nlive uniform 4 from 0.5 to 3"
+    print "support", (i == 120 ? "fixed" : i % 25 == 0 ? "free" : "roller")
+  }
+  print "combination ULS dead 1.35 live 1.5"
+}' > unequal.beam
+run 0 "$PROGRAM" - < unequal.beam
+has out 'total load 1500.000 1500.000'
+
+printf 'support pin\nspan 4 EI 1\nsupport free\ncombination D dead 1\n' > unstable.beam
+run 1 "$PROGRAM" unstable.beam
+has err 'pivot freely about support 1'
+[ ! -s out ]
+
+printf 'support \377\n' > binary.beam
+run 1 "$PROGRAM" binary.beam
+has err "isn't UTF-8"
+
+printf 'support fixed\nspan 4 EI 1\nsupport free\ncombination D dead 1\n' > small.beam
+if [ -w /dev/full ]; then
+  run 3 sh -c '"$PROGRAM" small.beam > /dev/full'
+  has err 'output was lost'
+fi
