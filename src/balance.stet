@@ -1,6 +1,7 @@
 // An independent check of the solver's support forces, by statics alone.
-import ./beam { Beam, Load }
+import ./beam { Beam, Combination, Load }
 import ./effect { Effect }
+import ./envelope { combined_numerator }
 import ./ratio { Ratio }
 
 // The net upward force on the beam, and the net counterclockwise moment about its left end.
@@ -44,4 +45,15 @@ pub fn Balance.add_moment(edit self, counterclockwise: Effect) {
 
 // True if the dead load balances by itself, and so does each span's live load. Then every
 // arrangement does, under any multipliers.
-pub fn Balance.is_exact(self) -> Bool { @force.is_zero() and @moment.is_zero() }
+pub fn Balance.is_exact(self) -> Bool {
+  claim if result {
+    every combination: Combination {
+      every loaded: [Bool] {
+        combined_numerator(@force, combination, loaded) == 0
+          and combined_numerator(@moment, combination, loaded) == 0
+      }
+    }
+  }
+
+  @force.is_zero() and @moment.is_zero()
+}
