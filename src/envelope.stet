@@ -122,6 +122,7 @@ fn extreme(
     }
 
     if is_worse {
+      // What bounded the earlier combinations is replaced by something further out.
       prove every i in 0..index { bounds(effect, combinations[i], direction, next.value) } by {
         further_value_bounds(effect, combinations[i], direction, worst.value, next.value)
       }

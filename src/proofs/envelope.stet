@@ -88,9 +88,6 @@ proof fn furthest_sum_bounds(
 proof fn fractions_are_ordered(a: Int, b: Int, c: Int, d: Int, e: Int, f: Int) {
   require b > 0, d > 0, f > 0, a * d <= c * b, c * f <= e * d
   claim a * f <= e * b
-
-  mul_monotonic(a * d, c * b, f)
-  mul_monotonic(c * f, e * d, b)
 }
 
 proof fn further_value_bounds(
@@ -105,7 +102,6 @@ proof fn further_value_bounds(
     <= direction * far.numerator.value() * near.denominator.value()
   claim bounds(effect, combination, direction, far)
   prove every loaded: [Bool] { bounds_one(effect, combination, loaded, direction, far) } by {
-    prove bounds_one(effect, combination, loaded, direction, near)
     fractions_are_ordered(
       direction * combined_numerator(effect, combination, loaded),
       combined_denominator(combination),
@@ -128,7 +124,6 @@ proof fn divided_value_bounds(
   require value.numerator.value() == undivided.numerator.value()
   require value.denominator.value() == undivided.denominator.value() * effect.denominator.value()
   claim every loaded: [Bool] { direction * excess(effect, combination, loaded, value) <= 0 } by {
-    prove bounds_one(effect, combination, loaded, direction, undivided)
     mul_monotonic(
       direction * combined_numerator(effect, combination, loaded) * undivided.denominator.value(),
       direction * undivided.numerator.value() * combined_denominator(combination),
