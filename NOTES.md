@@ -18,3 +18,22 @@
 4. The support forces balance the loads, in force and in moment, under every arrangement.
 5. Shear, moment and deflection are those of linear elastic beam theory.
 6. A mistake in the file is never guessed at or skipped. I'm told where it is, and get no results.
+
+## Other rules
+- When combinations tie, the first in the file is named. When points tie for a peak, the leftmost is.
+- A span is listed as loaded if its live load makes the value worse at all, even by less than the
+  printed digits show. A span whose load changes nothing isn't listed.
+- A pin and a roller act alike. No load acts along the beam, so one that's on rollers alone is stable.
+- A beam that can pivot is rejected even if its loads happen to be even about the pivot.
+- Supports are rigid and can pull down, so a negative support force means uplift.
+- A `free` support between two spans is a rigid joint, not a hinge. It's the way to change EI between
+  real supports. The spans on its two sides take live load independently, and it counts when
+  supports are numbered.
+- A point load at the very end of a span comes and goes with that span. The shear in a span's first
+  and last rows is taken just inside it, so it leaves out a load that goes straight into the support.
+- Loads and multipliers may be negative or zero. The beam's own weight isn't added.
+- A file needs at least one combination. Each has a different name, which is one word.
+- Only the first mistake in a file is reported.
+- A number has at most 5,000 digits, and an exponent from -999 to 999.
+- Printed values are rounded to the nearest, with ties away from zero, so the printed support forces
+  may not add up to the total in the last digit.

@@ -1,3 +1,67 @@
 # envelope
 
-A command that finds the worst shear, moment and deflection along a continuous beam.
+A command that finds the highest and lowest shear, moment and deflection along a continuous beam,
+over every load combination and every arrangement of live load. Beside each value it names the
+combination and the loaded spans that cause it. It uses linear elastic (Euler-Bernoulli) beam theory
+in exact fractions, so nothing is rounded until it's printed.
+
+    stet build                      # writes tmp/main
+    tmp/main examples/floor.beam
+    tmp/main examples/floor.beam --divisions 40 --decimals 1
+
+It exits with 1 for a mistake in the file or an unstable beam, 2 for a wrong option or a file that
+can't be read, and 3 if the output was lost. Give `-` as the file to read standard input.
+
+## The file
+Describe the beam from left to right, with a support at each end of every span. Units are kN and m,
+and EI is in kN·m². Loads are positive downward. Indentation is optional.
+
+    support fixed                       # pin, roller, fixed or free
+    span 6 EI 42000
+      dead uniform 12                   # kN/m, on the whole span
+      live point 20 at 2.5              # kN, at 2.5 m from this span's left end
+    support roller
+    span 2 EI 3e4
+      live uniform 10 from 0.5 to 2     # kN/m, on part of the span
+    support free                        # so that span is an overhang
+
+    combination ULS dead 1.35 live 1.5
+    combination bare dead 1             # a multiplier that's left out is 0
+
+A span can have any number of loads of either type. Its live loads are all present or all absent.
+The beam needs one fixed support, or two that are pins or rollers.
+
+## The report
+It has the peaks, the support forces and their balance, and a table each for shear, moment and
+deflection. Each table's title gives its unit and sign. Spans and supports are numbered from 1, and
+x is from the beam's left end.
+
+    Moment (kNm), positive where the beam sags
+    span    x (m)  highest  combination  loaded spans    lowest  combination  loaded spans
+       1   0.000    15.693  relief       2              -83.633  ULS          1,3
+
+- The points are the ends of 10 equal divisions of each span, and wherever a load acts, starts or
+  stops. A true peak can lie between two of them, so raise `--divisions` to close in on it.
+- A point load has two rows, marked L and R, for just left and just right of it.
+- `2-5` means spans 2 to 5, and `1,3,..,99` means every other span from 1 to 99.
+
+There's no limit on spans, but time grows with the cube of their number. With no two spans alike,
+100 take a quarter of a second, 400 take 9 seconds, and 700 take 50 seconds and 340 MB.
+
+## How far to trust it
+**Proved**
+- Given what the dead load and each span's live load contribute at a point, no combination and no
+  arrangement goes outside that point's envelope, and the named ones give exactly its values. This
+  holds for any number of spans. Working out those contributions is only tested.
+- Supports that are accepted leave the beam no way to drop or pivot, and supports that are rejected
+  really allow the movement that's named. No beam is analyzed unless its supports were accepted.
+
+**Checked on every run**
+- The support forces and moments balance the dead load and each span's live load, exactly. If they
+  didn't, the program would stop without printing results.
+
+**Only tested**
+- The beam theory. On generated beams of up to five spans, every envelope is compared with a
+  separate stiffness model that solves each pattern by itself. Beams of 61 and 401 spans are
+  compared with the known results for an endless beam.
+- The fraction arithmetic, reading the file, choosing the points and the peaks, and printing.
