@@ -1,5 +1,7 @@
 // These tests run the real main on a simulated machine.
 import server/scenarios { CommandResult, run_command }
+import ./expected { Expected, Mesh, Multipliers }
+import ./model { Sketch, SketchLoad, SketchSpan }
 
 // With w = 10 kN/m and L = 4 m on two equal spans, the textbook's values for each span's load are
 // -wL²/16 = -10 over the middle support, and 7wL/16, 10wL/16 and -wL/16 at the three supports.
@@ -97,6 +99,42 @@ test "a fixed support has a moment, and a point load has a row on each side" wit
     """)
   expect report.contains("   1  2.000L   10.000  L            1 ")
   expect report.contains("   1  2.000R    0.000  L            none ")
+}
+
+fn expect_report(expected: Expected) {
+  result = run(expected.arguments(), expected.file())
+  expect result.exit_code == 0 and result.stderr == ""
+  expected.check(result.stdout)
+}
+
+test "every cell of the report is what the model gives" (
+  sketch: Sketch,
+  combinations: [Multipliers; 2],
+  mesh: Mesh,
+) with scenarios {
+  if Expected.of(sketch, combinations, mesh) is some(expected) { expect_report(expected) }
+}
+
+// A quick run tries few generated beams, so this one has all that two equal spans lack.
+test "so it is with overhangs, a joint, a fixed support and unequal spans and loads"
+    with scenarios {
+  dead = SketchLoad { is_live: false, amount: 5, one_end: 0, other_end: 4 }
+  partial = SketchLoad { is_live: true, amount: 3, one_end: 1, other_end: 4 }
+  point = SketchLoad { is_live: true, amount: 17, one_end: 3, other_end: 3 }
+  at_end = SketchLoad { is_live: false, amount: -4, one_end: 4, other_end: 4 }
+  sketch = Sketch {
+    start: :free,
+    spans: [
+      SketchSpan { length: 2, stiffness: 3, loads: [dead, partial], end: :pin },
+      SketchSpan { length: 7, stiffness: 9, loads: [dead, point, at_end], end: :free },
+      SketchSpan { length: 3, stiffness: 4, loads: [partial, point], end: :fixed },
+      SketchSpan { length: 6, stiffness: 5, loads: [dead, partial, at_end], end: :roller },
+      SketchSpan { length: 1, stiffness: 2, loads: [point, at_end], end: :free },
+    ],
+  }
+
+  combinations = [Multipliers { dead: 14, live: 16 }, Multipliers { dead: 9, live: -3 }]
+  expect_report(Expected.of(sketch, combinations, each(Mesh.all)) else panic("it's stable"))
 }
 
 fn refused(exit_code: u8, message: Str) -> CommandResult {

@@ -1,0 +1,197 @@
+// Checks every cell of a printed report against the stiffness model.
+import ./model { Cut, Sketch, Solution, is_close }
+import ./printed { Table, read_number, read_spans, read_tables }
+
+pub type Tenths = Int where -10 <= it <= 16
+pub data Multipliers { dead: Tenths, live: Tenths }
+
+// The model has a node at each quarter of a span, so those are the points that it can check.
+pub table Mesh | divisions: Int {
+  ends         | 1
+  halves       | 2
+  quarters     | 4
+}
+
+// The model's solutions for the dead load alone, and for each span's live load alone. It adds them
+// up, and doesn't try each pattern, so that it can follow a long beam.
+pub type Expected {
+  sketch: Sketch,
+  combinations: List<Multipliers>,
+  mesh: Mesh,
+  dead: Solution,
+  live: List<Solution>,
+}
+
+// Returns none for an unstable beam.
+pub fn Expected.of(sketch: Sketch, combinations: [Multipliers], mesh: Mesh) -> Expected? {
+  dead = try sketch.solve(1.0, 0.0, 0)
+  live = List.filled_by(sketch.spans.size, span => {
+    sketch.solve(0.0, 1.0, 1 << span) else panic("it's stable")
+  })
+
+  Expected { sketch, combinations, mesh, dead, live }
+}
+
+pub fn Expected.arguments(self) -> Text { "- --divisions {@mesh.divisions} --decimals 9" }
+
+// The combinations are named c0, c1 and so on.
+pub fn Expected.file(self) -> Text {
+  var file = @sketch.file()
+  for index, pair in @combinations {
+    file.add("combination c{index} dead {tenths(pair.dead)} live {tenths(pair.live)}\n")
+  }
+
+  file
+}
+
+fn tenths(count: Int) -> F64 { F64(count) / 10.0 }
+
+pub fn Expected.check(self, report: Str) {
+  var tables = read_tables(report)
+  if @sketch.supports().has(:fixed) { @check_support_moments(tables.remove(3)) }
+  [combinations, peaks, forces, balance, shear, moment, deflection] =
+    tables else panic("a table is missing, or there's one too many")
+
+  expect combinations.rows.size == @combinations.size
+  for index, pair in @combinations {
+    expect combinations.rows[index]
+      == ["c{index}", tenths(pair.dead).to_fixed(9), tenths(pair.live).to_fixed(9)]
+  }
+
+  @check_support_forces(forces)
+  @check_balance(balance)
+  @check_along_beam(shear, cut => cut.shear)
+  @check_along_beam(moment, cut => cut.moment)
+  @check_along_beam(deflection, cut => cut.deflection, scale: 1000.0)
+
+  expect peaks.rows.size == 6
+  for index, along in [shear, moment, deflection] {
+    check_peak(peaks.rows[2 * index], along, "highest")
+    check_peak(peaks.rows[2 * index + 1], along, "lowest")
+  }
+}
+
+// The cells are a value, a combination and the loaded spans, for the highest and then the lowest.
+fn Expected.check_envelope(self, cells: [Text], measure: fn(Solution) -> F64, scale: F64 = 1.0) {
+  expect cells.size == 6
+  dead = measure(@dead)
+  live = @live.map(solution => measure(solution))
+  for (at, direction) in [(0, 1.0), (3, -1.0)] {
+    value = read_number(cells[at]) / scale
+    var worst = -F64.infinity(), named = F64.infinity()
+    for index, pair in @combinations {
+      var furthest = direction * tenths(pair.dead) * dead
+      for part in live { furthest += max(direction * tenths(pair.live) * part, 0.0) }
+      worst = max(worst, furthest)
+      if cells[at + 1] == "c{index}" {
+        named = tenths(pair.dead) * dead
+        for span in read_spans(cells[at + 2]) { named += tenths(pair.live) * live[span - 1] }
+      }
+    }
+
+    expect is_close(direction * worst, value)
+    expect is_close(named, value)
+  }
+}
+
+fn Expected.real_supports(self) -> List<Int> {
+  kinds = @sketch.supports()
+  List.filled_by(kinds.size, index => index).filter(index => kinds[index] != :free)
+}
+
+fn Expected.check_support_forces(self, forces: Table) {
+  expect forces.rows.size == @real_supports().size
+  for row, support in @real_supports() {
+    expect forces.rows[row][..2] == ["{support + 1}", "{@sketch.supports()[support].name}"]
+    @check_envelope(forces.rows[row][2..], solution => solution.forces[support])
+  }
+}
+
+fn Expected.check_support_moments(self, moments: Table) {
+  fixed = @real_supports().filter(support => @sketch.supports()[support] == :fixed)
+  expect moments.rows.size == fixed.size
+  for row, support in fixed {
+    expect moments.rows[row][..2] == ["{support + 1}", "fixed"]
+    @check_envelope(moments.rows[row][2..], solution => solution.moments[support])
+  }
+}
+
+// After the supports come the total load and a closing sentence.
+fn Expected.check_balance(self, balance: Table) {
+  supports = @real_supports()
+  expect balance.rows.size == supports.size + 2
+  for row, support in supports {
+    var live = 0.0
+    for solution in @live { live += solution.forces[support] }
+    check_unfactored(balance.rows[row], "support {support + 1}", @dead.forces[support], live)
+  }
+
+  var dead_load = 0.0, live_load = 0.0
+  for span in @sketch.spans {
+    for load in span.loads {
+      quarters = (load.one_end - load.other_end).abs()
+      weight = F64(load.amount)
+        * if quarters == 0 { 1.0 } else { F64(quarters * span.length) / 4.0 }
+      if load.is_live { live_load += weight } else { dead_load += weight }
+    }
+  }
+
+  check_unfactored(balance.rows[supports.size], "total load", dead_load, live_load)
+}
+
+fn check_unfactored(cells: [Text], label: Str, dead: F64, live: F64) {
+  expect cells.size == 4 and cells[..2].join(" ") == label
+  expect is_close(read_number(cells[2]), dead) and is_close(read_number(cells[3]), live)
+}
+
+// `element` is the model's element whose start or end the row describes.
+type Row { span: Int, x: Text, element: Int, is_start: Bool }
+
+fn Expected.rows(self) -> List<Row> {
+  var rows = List<Row>(), left = 0
+  for span, sketched in @sketch.spans {
+    for quarter in 0..=4 {
+      loads = sketched.loads.filter(load => load.one_end == quarter or load.other_end == quarter)
+      if loads.is_empty() and quarter * @mesh.divisions % 4 != 0 { continue }
+
+      x = (F64(left) + F64(quarter * sketched.length) / 4.0).to_fixed(9)
+      before = Row { span, x, element: 4 * span + quarter - 1, is_start: false }
+      after = Row { span, x, element: 4 * span + quarter, is_start: true }
+      if 0 < quarter < 4 and loads.any(load => load.one_end == load.other_end) {
+        rows.extend([Row { ..before, x: "{x}L" }, Row { ..after, x: "{x}R" }])
+      } else {
+        rows.push(if quarter == 0 { after } else { before })
+      }
+    }
+
+    left += sketched.length
+  }
+
+  rows
+}
+
+fn Expected.check_along_beam(self, along: Table, measure: fn(Cut) -> F64, scale: F64 = 1.0) {
+  rows = @rows()
+  expect along.rows.size == rows.size
+  for index, row in rows {
+    expect along.rows[index][..2] == ["{row.span + 1}", row.x]
+    @check_envelope(
+      along.rows[index][2..],
+      solution => measure(
+        if row.is_start { solution.starts[row.element] } else { solution.ends[row.element] }
+      ),
+      scale,
+    )
+  }
+}
+
+// A peak repeats a row of its table, and no row there goes further.
+fn check_peak(cells: [Text], along: Table, which: Str) {
+  (at, direction) = if which == "highest" { (2, 1.0) } else { (5, -1.0) }
+  expect along.title.starts_with(cells[..2].join(" ")) and cells[2] == which
+  expect along.rows.any(
+    row => [row[at], row[0], row[1], row[at + 1], row[at + 2]][..] == cells[3..]
+  )
+  peak = read_number(cells[3])
+  expect along.rows.all(row => direction * read_number(row[at]) <= direction * peak)
+}
