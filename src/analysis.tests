@@ -1,6 +1,6 @@
 import ./beam_file
 import ./envelope { Extreme }
-import ./model { Cut, Sketch, Solution, is_close }
+import ./model { Cut, ShortSketch, Solution, is_close }
 
 type Tenths = Int where -10 <= it <= 16
 type Multipliers { dead: Tenths, live: Tenths }
@@ -41,7 +41,7 @@ fn Solution.cut(self, span: Int, span_length: Int, point: Point) -> Cut {
 }
 
 test "every envelope is what solving each pattern by itself gives" (
-  sketch: Sketch,
+  sketch: ShortSketch,
   multipliers: [Multipliers; 2],
 ) {
   if sketch.solve(1.0, 1.0, 0) is none { return }

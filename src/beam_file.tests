@@ -85,7 +85,7 @@ test "an unstable beam isn't read" {
   expect parse(sample.replace("fixed", "free")) fails :pivots(1)
 }
 
-test "a beam is refused just when the model can't solve it" (sketch: model.Sketch) {
+test "a beam is refused just when the model can't solve it" (sketch: model.ShortSketch) {
   file = sketch.file() + "combination all dead 1 live 1"
   if sketch.solve(1.0, 1.0, 0) is none {
     expect parse(file) fails :drops | :pivots(_)

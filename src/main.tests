@@ -1,7 +1,7 @@
 // These tests run the real main on a simulated machine.
 import server/scenarios { CommandResult, run_command }
 import ./expected { Expected, Mesh, Multipliers }
-import ./model { Sketch, SketchLoad, SketchSpan }
+import ./model { ShortSketch, Sketch, SketchLoad, SketchSpan, long_sketch }
 
 // With w = 10 kN/m and L = 4 m on two equal spans, the textbook's values for each span's load are
 // -wL²/16 = -10 over the middle support, and 7wL/16, 10wL/16 and -wL/16 at the three supports.
@@ -108,7 +108,7 @@ fn expect_report(expected: Expected) {
 }
 
 test "every cell of the report is what the model gives" (
-  sketch: Sketch,
+  sketch: ShortSketch,
   combinations: [Multipliers; 2],
   mesh: Mesh,
 ) with scenarios {
@@ -135,6 +135,12 @@ test "so it is with overhangs, a joint, a fixed support and unequal spans and lo
 
   combinations = [Multipliers { dead: 14, live: 16 }, Multipliers { dead: 9, live: -3 }]
   expect_report(Expected.of(sketch, combinations, each(Mesh.all)) else panic("it's stable"))
+}
+
+test "so it is on 24 unequal spans with mixed supports" (seed: u64) with scenarios {
+  set_time_limit(120s)
+  combinations = [Multipliers { dead: 14, live: 16 }, Multipliers { dead: 9, live: -3 }]
+  expect_report(Expected.of(long_sketch(24, seed), combinations, :halves) else panic("it's stable"))
 }
 
 fn refused(exit_code: u8, message: Str) -> CommandResult {

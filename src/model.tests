@@ -1,5 +1,6 @@
 // A slow, plain model to test the program against, which shares no code with it. It's the direct
 // stiffness method in floats, on four elements a span, and it solves one arrangement at a time.
+import random
 
 pub type Kind = pin | free | roller | fixed
 pub type Quarter = Int where 0 <= it <= 4
@@ -9,7 +10,32 @@ pub type Dimension = Int where 1 <= it <= 9
 // A point load if its two ends are the same, and otherwise a uniform one between them.
 pub data SketchLoad { is_live: Bool, amount: Amount, one_end: Quarter, other_end: Quarter }
 pub data SketchSpan { length: Dimension, stiffness: Dimension, loads: List<SketchLoad>, end: Kind }
-pub data Sketch { start: Kind, spans: List<SketchSpan> } where 1 <= spans.size <= 5
+pub data Sketch { start: Kind, spans: List<SketchSpan> }
+
+// Short enough to try every pattern of.
+pub type ShortSketch = Sketch where 1 <= it.spans.size <= 5
+
+// A stable beam with two loads on each span. Free supports are never next to each other, since the
+// model's floats would lose their digits on so flexible a beam.
+pub fn long_sketch(span_count: Size, seed: u64) -> Sketch {
+  var rng = random.new(seed), spans = List<SketchSpan>()
+  kinds: List<Kind> = [:free, :free, :fixed, :pin, :pin, :roller, :roller, :roller]
+  start = kinds[rng.below(kinds.size)]
+  for _ in 0..span_count {
+    previous = spans.last()?.end else start
+    end = kinds[rng.between(if previous == :free { 2 } else { 0 }, kinds.size - 1)]
+    loads = List.filled_by(2, index => SketchLoad {
+      is_live: index == 1,
+      amount: rng.between(-9, 20),
+      one_end: rng.below(5),
+      other_end: rng.below(5),
+    })
+
+    spans.push(SketchSpan { length: rng.between(1, 9), stiffness: rng.between(1, 9), loads, end })
+  }
+
+  Sketch { start, spans }
+}
 
 pub fn Sketch.supports(self) -> List<Kind> { [@start] + @spans.map(span => span.end) }
 

@@ -1,7 +1,7 @@
 import big { Integer }
 import ./beam { Span }
 import ./beam_file
-import ./model { Cut, Sketch, is_close }
+import ./model { Cut, ShortSketch, is_close }
 
 fn Effect.live_part(self, span: Int) -> Ratio {
   Ratio { numerator: @live.get(span) else Integer.from_int(0), denominator: @denominator }
@@ -17,7 +17,7 @@ fn expect_close(section: Section, cut: Cut, part: fn(Effect) -> Ratio) {
   expect is_close(part(section.deflection).float(), cut.deflection)
 }
 
-test "each load's part matches the model's answer for that load alone" (sketch: Sketch) {
+test "each load's part matches the model's answer for that load alone" (sketch: ShortSketch) {
   dead = sketch.solve(1.0, 0.0, 0) else return
   live = List.filled_by(
     sketch.spans.size,
