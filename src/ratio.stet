@@ -1,11 +1,15 @@
 // Exact fractions of any size. Nothing in this program is rounded until it's printed.
 import big { Integer }
+import ./rational { Rational, fraction, whole }
 
 // A Ratio needn't be in lowest terms, so test two of them with `is_below` or `equals`, not `==`.
 pub data Ratio { numerator: Integer, denominator: Integer } where denominator.sign() > 0
 
+pub spec fn Ratio.value(self) -> Rational { fraction(@numerator.value(), @denominator.value()) }
+
 pub fn Ratio.new(numerator: Int, denominator: Int = 1) -> Ratio {
   require denominator > 0
+  claim result.value() == fraction(numerator, denominator)
 
   Ratio { numerator: Integer.from_int(numerator), denominator: Integer.from_int(denominator) }
 }
@@ -22,6 +26,16 @@ pub fn exact_quotient(dividend: Integer, factor: Integer) -> Integer {
 }
 
 fn in_lowest_terms(numerator: Integer, denominator: Integer) -> Ratio {
+  proved require denominator.value() != 0
+  claim result.value() == fraction(numerator.value(), denominator.value()) by {
+    rational.equal_fractions(
+      result.numerator.value(),
+      result.denominator.value(),
+      numerator.value(),
+      denominator.value(),
+    )
+  }
+
   common = gcd(numerator, denominator).mul_int(denominator.sign())
   Ratio {
     numerator: exact_quotient(numerator, common),
@@ -29,25 +43,70 @@ fn in_lowest_terms(numerator: Integer, denominator: Integer) -> Ratio {
   }
 }
 
-pub fn Ratio.sign(self) -> Int { @numerator.sign() }
+// The laws of fractions, for the numbers that two Ratios hold.
+proof fn school_rules(x: Ratio, y: Ratio) {
+  spec (a, b) = (x.numerator.value(), x.denominator.value())
+  spec (c, d) = (y.numerator.value(), y.denominator.value())
+  claim x.value().plus(y.value()) == fraction(a * d + c * b, b * d)
+  claim x.value().times(y.value()) == fraction(a * c, b * d)
+  claim if c != 0 { x.value().over(y.value()) == fraction(a * d, b * c) }
+  claim x.value().is_below(y.value()) == (a * d < c * b)
+  claim (x.value() == y.value()) == (a * d == c * b)
 
-pub fn Ratio.negated(self) -> Ratio { Ratio { ..self, numerator: @numerator.neg() } }
+  rational.add_fractions(a, b, c, d)
+  rational.multiply_fractions(a, b, c, d)
+  rational.compare_fractions(a, b, c, d)
+  rational.equal_fractions(a, b, c, d)
+  if c != 0 {
+    rational.invert_fraction(c, d)
+    rational.multiply_fractions(a, b, d, c)
+  }
+}
+
+pub fn Ratio.sign(self) -> Int {
+  claim (result == 0) == (@value() == whole(0)) by {
+    rational.equal_fractions(@numerator.value(), @denominator.value(), 0, 1)
+  }
+
+  claim (result > 0) == whole(0).is_below(@value()) by {
+    rational.compare_fractions(0, 1, @numerator.value(), @denominator.value())
+  }
+
+  @numerator.sign()
+}
+
+pub fn Ratio.negated(self) -> Ratio {
+  claim result.value() == @value().negated() by {
+    rational.multiply_fractions(@numerator.value(), @denominator.value(), -1, 1)
+  }
+
+  Ratio { ..self, numerator: @numerator.neg() }
+}
 
 pub fn Ratio.plus(self, other: Ratio) -> Ratio {
+  claim result.value() == @value().plus(other.value()) by { school_rules(self, other) }
+
   in_lowest_terms(
     @numerator.mul(other.denominator).add(other.numerator.mul(@denominator)),
     @denominator.mul(other.denominator),
   )
 }
 
-pub fn Ratio.minus(self, other: Ratio) -> Ratio { @plus(other.negated()) }
+pub fn Ratio.minus(self, other: Ratio) -> Ratio {
+  claim result.value() == @value().minus(other.value())
+
+  @plus(other.negated())
+}
 
 pub fn Ratio.times(self, other: Ratio) -> Ratio {
+  claim result.value() == @value().times(other.value()) by { school_rules(self, other) }
+
   in_lowest_terms(@numerator.mul(other.numerator), @denominator.mul(other.denominator))
 }
 
 pub fn Ratio.over(self, divisor: Ratio) -> Ratio {
   require divisor.sign() != 0
+  claim result.value() == @value().over(divisor.value()) by { school_rules(self, divisor) }
 
   in_lowest_terms(@numerator.mul(divisor.denominator), @denominator.mul(divisor.numerator))
 }
@@ -56,6 +115,7 @@ pub fn Ratio.is_below(self, other: Ratio) -> Bool {
   claim result
     == (@numerator.value() * other.denominator.value()
       < other.numerator.value() * @denominator.value())
+  claim result == @value().is_below(other.value()) by { school_rules(self, other) }
 
   @numerator.mul(other.denominator).compare(other.numerator.mul(@denominator)) < 0
 }

@@ -1,0 +1,206 @@
+// Why a Rational has just one form, and the laws of its arithmetic.
+part of rational
+
+// Euclid's algorithm: takes off the whole part, and turns the rest upside down.
+spec fn lowest_terms(top: Int, bottom: Int) -> (Int, Int) {
+  opaque
+
+  decreases max(bottom, 0)
+  claim result.1 > 0
+  claim if bottom > 0 { result.0 * bottom == top * result.1 }
+
+  if bottom <= 0 { return (0, 1) }
+  (floor, rest) = (top.floor_div(bottom), top.floor_mod(bottom))
+  if rest == 0 { return (floor, 1) }
+  (over, under) = lowest_terms(bottom, rest)
+  (floor * over + under, over)
+}
+
+spec fn is_lowest(top: Int, bottom: Int) -> Bool {
+  opaque
+  lowest_terms(top, bottom) == (top, bottom)
+}
+
+proof fn lowest_terms_agree(a: Int, b: Int, c: Int, d: Int) {
+  require b > 0, d > 0, a * d == c * b
+  decreases b
+  claim lowest_terms(a, b) == lowest_terms(c, d)
+
+  unfold lowest_terms(a, b)
+  unfold lowest_terms(c, d)
+  if a.floor_mod(b) != 0 { lowest_terms_agree(b, a.floor_mod(b), d, c.floor_mod(d)) }
+}
+
+proof fn lowest_is_lowest(top: Int, bottom: Int) {
+  claim is_lowest(lowest_terms(top, bottom).0, lowest_terms(top, bottom).1)
+
+  lowest = lowest_terms(top, bottom)
+  if bottom > 0 { lowest_terms_agree(lowest.0, lowest.1, top, bottom) }
+}
+
+proof fn equal_by_parts(x: Rational, y: Rational) {
+  require x.top * y.bottom == y.top * x.bottom
+  claim x == y
+
+  lowest_terms_agree(x.top, x.bottom, y.top, y.bottom)
+}
+
+proof fn cancel(a: Int, b: Int, factor: Int) {
+  require factor != 0, a * factor == b * factor
+  claim a == b
+}
+
+pub proof fn equal_fractions(a: Int, b: Int, c: Int, d: Int) {
+  require b != 0, d != 0
+  claim (fraction(a, b) == fraction(c, d)) == (a * d == c * b)
+
+  (x, y) = (fraction(a, b), fraction(c, d))
+  prove x.top * y.bottom * (b * d) == a * d * (x.bottom * y.bottom)
+  prove y.top * x.bottom * (b * d) == c * b * (x.bottom * y.bottom)
+  if a * d == c * b {
+    cancel(x.top * y.bottom, y.top * x.bottom, b * d)
+    equal_by_parts(x, y)
+  }
+
+  if x == y { cancel(a * d, c * b, x.bottom * y.bottom) }
+}
+
+proof fn is_fraction(x: Rational) {
+  claim x == fraction(x.top, x.bottom)
+
+  equal_by_parts(x, fraction(x.top, x.bottom))
+}
+
+pub proof fn add_fractions(a: Int, b: Int, c: Int, d: Int) {
+  require b != 0, d != 0
+  claim fraction(a, b).plus(fraction(c, d)) == fraction(a * d + c * b, b * d)
+
+  (x, y) = (fraction(a, b), fraction(c, d))
+  equal_fractions(x.top * y.bottom + y.top * x.bottom, x.bottom * y.bottom, a * d + c * b, b * d)
+}
+
+pub proof fn multiply_fractions(a: Int, b: Int, c: Int, d: Int) {
+  require b != 0, d != 0
+  claim fraction(a, b).times(fraction(c, d)) == fraction(a * c, b * d)
+
+  (x, y) = (fraction(a, b), fraction(c, d))
+  equal_fractions(x.top * y.top, x.bottom * y.bottom, a * c, b * d)
+}
+
+pub proof fn invert_fraction(a: Int, b: Int) {
+  require a != 0, b != 0
+  claim fraction(a, b).inverse() == fraction(b, a)
+
+  x = fraction(a, b)
+  equal_fractions(x.bottom, x.top, b, a)
+}
+
+pub proof fn compare_fractions(a: Int, b: Int, c: Int, d: Int) {
+  require b > 0, d > 0
+  claim fraction(a, b).is_below(fraction(c, d)) == (a * d < c * b)
+
+  (x, y) = (fraction(a, b), fraction(c, d))
+  prove (x.top * y.bottom - y.top * x.bottom) * (b * d) == (a * d - c * b) * (x.bottom * y.bottom)
+  same_sign(x.top * y.bottom - y.top * x.bottom, b * d, a * d - c * b, x.bottom * y.bottom)
+}
+
+proof fn same_sign(a: Int, p: Int, b: Int, q: Int) {
+  require p > 0, q > 0, a * p == b * q
+  claim (a < 0) == (b < 0)
+}
+
+pub proof fn commutes(x: Rational, y: Rational) {
+  claim x.plus(y) == y.plus(x), x.times(y) == y.times(x)
+}
+
+pub proof fn zero_and_one(x: Rational) {
+  claim x.plus(whole(0)) == x, whole(0).plus(x) == x, x.minus(x) == whole(0)
+  claim x.times(whole(0)) == whole(0), whole(0).times(x) == whole(0)
+  claim x.times(whole(1)) == x, whole(1).times(x) == x
+
+  (a, b) = (x.top, x.bottom)
+  is_fraction(x)
+  commutes(x, whole(0))
+  commutes(x, whole(1))
+  add_fractions(a, b, 0, 1)
+  multiply_fractions(a, b, 0, 1)
+  multiply_fractions(a, b, 1, 1)
+  multiply_fractions(a, b, -1, 1)
+  add_fractions(a, b, -a, b)
+  equal_fractions(0, b, 0, 1)
+  equal_fractions(0, b * b, 0, 1)
+}
+
+pub proof fn inverse_cancels(x: Rational) {
+  require x != whole(0)
+  claim x.inverse().times(x) == whole(1)
+
+  (a, b) = (x.top, x.bottom)
+  is_fraction(x)
+  equal_fractions(a, b, 0, 1)
+  multiply_fractions(b, a, a, b)
+  equal_fractions(b * a, a * b, 1, 1)
+}
+
+pub proof fn sums_regroup(x: Rational, y: Rational, z: Rational) {
+  claim x.plus(y).plus(z) == x.plus(y.plus(z))
+
+  (a, b, c, d, e, f) = (x.top, x.bottom, y.top, y.bottom, z.top, z.bottom)
+  is_fraction(x)
+  is_fraction(z)
+  add_fractions(a * d + c * b, b * d, e, f)
+  add_fractions(a, b, c * f + e * d, d * f)
+}
+
+pub proof fn products_regroup(x: Rational, y: Rational, z: Rational) {
+  claim x.times(y).times(z) == x.times(y.times(z))
+
+  (a, b, c, d, e, f) = (x.top, x.bottom, y.top, y.bottom, z.top, z.bottom)
+  is_fraction(x)
+  is_fraction(z)
+  multiply_fractions(a * c, b * d, e, f)
+  multiply_fractions(a, b, c * e, d * f)
+}
+
+pub proof fn distributes(x: Rational, y: Rational, z: Rational) {
+  claim x.plus(y).times(z) == x.times(z).plus(y.times(z))
+
+  (a, b, c, d, e, f) = (x.top, x.bottom, y.top, y.bottom, z.top, z.bottom)
+  is_fraction(z)
+  multiply_fractions(a * d + c * b, b * d, e, f)
+  add_fractions(a * e, b * f, c * e, d * f)
+  equal_fractions(
+    (a * d + c * b) * e,
+    b * d * f,
+    a * e * (d * f) + c * e * (b * f),
+    b * f * (d * f),
+  )
+}
+
+pub proof fn sums_interchange(w: Rational, x: Rational, y: Rational, z: Rational) {
+  claim w.plus(x).plus(y.plus(z)) == w.plus(y).plus(x.plus(z))
+
+  sums_regroup(w, x, y.plus(z))
+  sums_regroup(x, y, z)
+  commutes(x, y)
+  sums_regroup(y, x, z)
+  sums_regroup(w, y, x.plus(z))
+}
+
+// These two say that sums and multiples are linear in `t`.
+
+pub proof fn linear_sum(a: Rational, h: Rational, b: Rational, k: Rational, t: Rational) {
+  claim a.plus(h.times(t)).plus(b.plus(k.times(t))) == a.plus(b).plus(h.plus(k).times(t))
+
+  sums_interchange(a, h.times(t), b, k.times(t))
+  distributes(h, k, t)
+}
+
+pub proof fn linear_multiple(a: Rational, h: Rational, factor: Rational, t: Rational) {
+  claim a.plus(h.times(t)).times(factor) == a.times(factor).plus(h.times(factor).times(t))
+
+  distributes(a, h.times(t), factor)
+  products_regroup(h, t, factor)
+  products_regroup(h, factor, t)
+  commutes(t, factor)
+}
