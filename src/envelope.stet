@@ -5,7 +5,7 @@ part proofs/envelope
 
 import big { Integer }
 import ./beam { Combination, Combinations }
-import ./effect { Effect }
+import ./effect { Effect, loaded_sum }
 import ./ratio { Ratio }
 
 // `combination` is an index. `loaded[i]` says whether span i carries its live load, and spans past
@@ -13,11 +13,6 @@ import ./ratio { Ratio }
 pub data Extreme { value: Ratio, combination: Size, loaded: List<Bool> }
 
 pub data Envelope { highest: Extreme, lowest: Extreme }
-
-pub spec fn loaded_sum(parts: [Integer], loaded: [Bool]) -> Int {
-  range_list(0, parts.size)
-    .sum(i => if i < loaded.size and loaded[i] { parts[i].value() } else { 0 })
-}
 
 // The quantity under one combination and arrangement is
 // (dead multiplier × dead part + live multiplier × the loaded spans' parts) / effect.denominator.

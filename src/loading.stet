@@ -1,0 +1,14 @@
+// One way to load a beam, for claims. A claim about every Loading covers every combination and
+// every arrangement of live load.
+import ./rational { Rational, whole }
+
+// The two multipliers, and which spans carry their live load. Spans past the end of `loaded` don't.
+pub spec data Loading { dead: Rational, live: Rational, loaded: List<Bool> }
+
+pub spec fn Loading.live_on(self, span: Int) -> Rational {
+  if 0 <= span < @loaded.size and @loaded[span] { @live } else { whole(0) }
+}
+
+pub spec fn unloaded() -> Loading { Loading { dead: whole(0), live: whole(0), loaded: [] } }
+
+pub spec fn dead_alone() -> Loading { Loading { dead: whole(1), live: whole(0), loaded: [] } }
