@@ -187,7 +187,7 @@ pub proof fn sums_interchange(w: Rational, x: Rational, y: Rational, z: Rational
   sums_regroup(w, y, x.plus(z))
 }
 
-// These two say that sums and multiples are linear in `t`.
+// These three say that sums and multiples are linear in `t`.
 
 pub proof fn linear_sum(a: Rational, h: Rational, b: Rational, k: Rational, t: Rational) {
   claim a.plus(h.times(t)).plus(b.plus(k.times(t))) == a.plus(b).plus(h.plus(k).times(t))
@@ -203,4 +203,19 @@ pub proof fn linear_multiple(a: Rational, h: Rational, factor: Rational, t: Rati
   products_regroup(h, t, factor)
   products_regroup(h, factor, t)
   commutes(t, factor)
+}
+
+pub proof fn linear_terms(
+  a: Rational,
+  h: Rational,
+  b: Rational,
+  k: Rational,
+  factor: Rational,
+  t: Rational,
+) {
+  claim a.plus(h.times(t)).plus(b.plus(k.times(t)).times(factor))
+    == a.plus(b.times(factor)).plus(h.plus(k.times(factor)).times(t))
+
+  linear_multiple(b, k, factor, t)
+  linear_sum(a, h, b.times(factor), k.times(factor), t)
 }

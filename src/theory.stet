@@ -1,0 +1,91 @@
+// Linear elastic (Euler-Bernoulli) beam theory, under one loading at a time. This is what the
+// claims hold the program to, so it calls none of the program's arithmetic, and no code is built
+// from it. The signs are those of section.stet.
+part proofs/theory
+
+import ./beam { Beam, Load }
+import ./loading { Loading, unloaded }
+import ./rational { Rational, whole }
+import ./section { Quantity, Side }
+
+// The state of the beam at one cut across it.
+pub spec data State { shear: Rational, moment: Rational, slope: Rational, deflection: Rational }
+
+pub spec fn at_rest() -> State {
+  State { shear: whole(0), moment: whole(0), slope: whole(0), deflection: whole(0) }
+}
+
+pub spec fn State.get(self, quantity: Quantity) -> Rational {
+  match quantity {
+    :shear => @shear
+    :moment => @moment
+    :slope => @slope
+    :deflection => @deflection
+  }
+}
+
+// A cut at the distance `x` from the left end of a span, on one side of any point load there.
+pub spec data Cut { span: Int, x: Rational, side: Side }
+
+// x^n / n!
+pub spec fn power_over_factorial(x: Rational, n: Int) -> Rational {
+  if n <= 0 { whole(1) } else { power_over_factorial(x, n - 1).times(x).over(whole(n)) }
+}
+
+// Macaulay's bracket, <x - origin>^n / n!, which is zero until the cut is past the origin.
+pub spec fn bracket(cut: Cut, origin: Rational, n: Int) -> Rational {
+  opaque
+  past = cut.x.minus(origin)
+  is_past = whole(0).is_below(past) or (past == whole(0) and cut.side == :right)
+  if is_past { power_over_factorial(past, n) } else { whole(0) }
+}
+
+// The total of the loads to the left of a cut, integrated n times along the span.
+pub spec fn integrated(loads: [Load], cut: Cut, n: Int) -> Rational {
+  load = loads.last() else return whole(0)
+  integrated(loads[..loads.size - 1], cut, n).plus(match load {
+    :point(force, at) => force.value().times(bracket(cut, at.value(), n))
+    :uniform(intensity, from, to) => intensity.value()
+      .times(bracket(cut, from.value(), n + 1).minus(bracket(cut, to.value(), n + 1)))
+  })
+}
+
+// The same for all that a loading puts on the cut's span.
+pub spec fn applied(beam: Beam, loading: Loading, cut: Cut, n: Int) -> Rational {
+  opaque
+  span = beam.spans.get(cut.span) else return whole(0)
+  integrated(span.live, cut, n)
+    .times(loading.live_on(cut.span))
+    .plus(integrated(span.dead, cut, n).times(loading.dead))
+}
+
+// The moment, M + Vx less that of the loads, integrated n times along the span.
+pub spec fn bending(beam: Beam, loading: Loading, start: State, cut: Cut, n: Int) -> Rational {
+  opaque
+  start.moment.times(power_over_factorial(cut.x, n))
+    .plus(start.shear.times(power_over_factorial(cut.x, n + 1)))
+    .minus(applied(beam, loading, cut, n + 1))
+}
+
+// Macaulay's method: the state at a cut, given the state at the start of its span. It integrates
+// shear' = -load, moment' = shear, slope' = -moment / EI and deflection' = slope.
+pub spec fn state_at(beam: Beam, loading: Loading, start: State, cut: Cut) -> State {
+  opaque
+  span = beam.spans.get(cut.span) else return start
+  curvature_per_moment = whole(-1).over(span.stiffness.value())
+  State {
+    shear: start.shear.minus(applied(beam, loading, cut, 0)),
+    moment: bending(beam, loading, start, cut, 0),
+    slope: start.slope.plus(bending(beam, loading, start, cut, 1).times(curvature_per_moment)),
+    deflection: start.deflection
+      .plus(start.slope.times(cut.x))
+      .plus(bending(beam, loading, start, cut, 2).times(curvature_per_moment)),
+  }
+}
+
+// The state at the end of a span, past all of its loads.
+pub spec fn state_at_end(beam: Beam, loading: Loading, span: Int, start: State) -> State {
+  opaque
+  length = beam.spans.get(span)?.length else return start
+  state_at(beam, loading, start, Cut { span, x: length.value(), side: :right })
+}
