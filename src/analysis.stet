@@ -5,7 +5,7 @@ import ./effect { Effect }
 import ./envelope { Envelope }
 import ./points { Divisions, Point, points_of }
 import ./ratio { Ratio }
-import ./section { Place, Section, value_at }
+import ./section { Place, Section, cross_span, value_at }
 import ./solver
 
 // `position` is from the left end of the beam. Deflection is in m.
@@ -36,7 +36,8 @@ pub fn analyze(beam: Beam, combinations: Combinations, divisions: Divisions) -> 
   total_load = unfactored(balance.force.times(Ratio(-1)))
 
   var spans = List<List<PointResult>>(), supports = List<SupportResult>(), previous_end = Section {}
-  solver.solve(beam, (span, start, end) => {
+  for span in 0..beam.spans.size {
+    start = solver.start_of_span(beam, span, previous_end)
     if Reaction.at(beam, span, previous_end, start) is some(reaction) {
       supports.push(reaction.record(edit balance, positions[span], combinations))
     }
@@ -52,8 +53,8 @@ pub fn analyze(beam: Beam, combinations: Combinations, divisions: Divisions) -> 
       }
     }))
 
-    previous_end = end
-  })
+    previous_end = cross_span(beam, span, start)
+  }
 
   last = beam.spans.size
   if Reaction.at(beam, last, previous_end, Section {}) is some(reaction) {

@@ -1,4 +1,4 @@
-// Finds the section at each end of every span, by shooting from left to right.
+// Finds the section at the start of each span, by shooting from left to right.
 //
 // A *bay* reaches from one support that stops deflection to the next, and a *run* from one that
 // stops rotation to the next. The beam's ends bound both. Each has one unknown at its left end, and
@@ -15,93 +15,63 @@ import ./beam { Beam }
 import ./effect { Effect }
 import ./ratio { Ratio }
 import ./section { Quantity, Section, cross_span }
-import ./supports { Support }
 
-// Calls `visit` with each span's index and the sections at its start and end, from left to right.
-// They aren't returned together, as those of a long beam would take gigabytes.
-pub fn solve(beam: Beam, visit: fn(Size, Section, Section)) {
-  whole = Stretch { left: 0, right: beam.spans.size }
-  var arriving = Section {}
-  for run in whole.split(beam, support => support.stops_rotation) {
-    unknown: Quantity = if beam.supports[run.left].stops_rotation { :moment } else { :slope }
-    vanishing: Quantity = if beam.supports[run.right].stops_rotation { :slope } else { :moment }
-    start =
-      shoot(arriving, unknown, vanishing, trial => cross_run(beam, run, trial, (_, _, _) => {}))
-    arriving = cross_run(beam, run, start, visit)
-  }
+// Returns the section at the start of a span, given the one at the end of the span before, or an
+// empty one for the first. It goes a span at a time, as all the sections of a long beam would take
+// gigabytes.
+pub fn start_of_span(beam: Beam, span: Size, previous_end: Section) -> Section {
+  shoot(beam, :bay, span, shoot(beam, :run, span, previous_end))
 }
 
-// The spans between two supports.
-type Stretch { left: Size, right: Size }
-
-fn Stretch.split(self, beam: Beam, is_boundary: fn(Support) -> Bool) -> List<Stretch> {
-  var pieces = List<Stretch>(), left = @left
-  for right in @left + 1..=@right {
-    if right == @right or is_boundary(beam.supports[right]) {
-      pieces.push(Stretch { left, right })
-      left = right
-    }
-  }
-
-  pieces
+// A support holds a stretch's `movement` by supplying its `force`.
+table Stretch | movement: Quantity | force: Quantity {
+  bay         | :deflection        | :shear
+  run         | :slope             | :moment
 }
 
-fn cross_run(
-  beam: Beam,
-  run: Stretch,
-  first: Section,
-  visit: fn(Size, Section, Section),
-) -> Section {
-  var arriving = first
-  for bay in run.split(beam, support => support.stops_deflection) {
-    unknown: Quantity = if beam.supports[bay.left].stops_deflection { :shear } else { :deflection }
-    vanishing: Quantity = if beam.supports[bay.right].stops_deflection {
-      :deflection
-    } else {
-      :shear
-    }
-
-    start =
-      shoot(arriving, unknown, vanishing, trial => cross_bay(beam, bay, trial, (_, _, _) => {}))
-    arriving = cross_bay(beam, bay, start, visit)
-  }
-
-  arriving
+fn Stretch.is_held(self, beam: Beam, support: Size) -> Bool {
+  kind = beam.supports.get(support) else return false
+  if self == :bay { kind.stops_deflection } else { kind.stops_rotation }
 }
 
-fn cross_bay(
-  beam: Beam,
-  bay: Stretch,
-  first: Section,
-  visit: fn(Size, Section, Section),
-) -> Section {
-  var start = first
-  for span in bay.left..bay.right {
-    end = cross_span(beam, span, start)
-    visit(span, start, end)
-    start = end
-  }
-
-  start
+fn Stretch.is_boundary(self, beam: Beam, support: Size) -> Bool {
+  support == 0 or support == beam.spans.size or @is_held(beam, support)
 }
 
-// Returns `known` with its `unknown` set so that `vanishing` is zero in the section that `cross`
-// arrives at.
-fn shoot(
-  known: Section,
-  unknown: Quantity,
-  vanishing: Quantity,
-  cross: fn(Section) -> Section,
-) -> Section {
+fn Stretch.unknown(self, beam: Beam, left: Size) -> Quantity {
+  if @is_held(beam, left) { @force } else { @movement }
+}
+
+fn Stretch.vanishing(self, beam: Beam, right: Size) -> Quantity {
+  if @is_held(beam, right) { @movement } else { @force }
+}
+
+// If a stretch starts at this span, returns `known` with its unknown set so that the stretch
+// doesn't miss. Otherwise returns it as it is.
+fn shoot(beam: Beam, stretch: Stretch, span: Size, take known: Section) -> Section {
+  if not stretch.is_boundary(beam, span) { return known }
+
+  unknown = stretch.unknown(beam, span)
   var start = known.reduced()
   start.get(unknown) = Effect.zero()
-  from_zero = cross(start)
+  from_zero = miss(beam, stretch, span, start)
   start.get(unknown) = Effect.of_dead(Ratio(1))
-  from_one = cross(start)
+  from_one = miss(beam, stretch, span, start)
 
-  miss = from_zero.get(vanishing)
-  rate = from_one.get(vanishing).dead_part().minus(miss.dead_part())
+  rate = from_one.dead_part().minus(from_zero.dead_part())
   if rate.sign() == 0 { panic("a stable beam has just one solution") }
-  start.get(unknown) = miss.times(Ratio(-1).over(rate)).reduced()
+  start.get(unknown) = from_zero.times(Ratio(-1).over(rate)).reduced()
   start
+}
+
+// Follows a trial to the right end of its stretch, and returns the quantity that should be zero.
+fn miss(beam: Beam, stretch: Stretch, first_span: Size, trial: Section) -> Effect {
+  var arriving = trial, span = first_span
+  loop {
+    start = if stretch == :run { shoot(beam, :bay, span, arriving) } else { arriving }
+    end = cross_span(beam, span, start)
+    span += 1
+    if stretch.is_boundary(beam, span) { return end.get(stretch.vanishing(beam, span)) }
+    arriving = end
+  }
 }

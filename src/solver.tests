@@ -11,6 +11,16 @@ fn Ratio.float(self) -> F64 {
   @numerator.divide_to_float(@denominator) else panic("too large")
 }
 
+// Calls `visit` with each span's index and the sections at its start and end.
+fn solve(beam: Beam, visit: fn(Size, Section, Section)) {
+  var end = Section {}
+  for span in 0..beam.spans.size {
+    start = start_of_span(beam, span, end)
+    end = cross_span(beam, span, start)
+    visit(span, start, end)
+  }
+}
+
 // The model's cuts are inside any point load on a span's end, so these tests leave out shear.
 fn expect_close(section: Section, cut: Cut, part: fn(Effect) -> Ratio) {
   expect is_close(part(section.moment).float(), cut.moment)
