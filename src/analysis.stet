@@ -3,6 +3,7 @@ import ./balance { Balance }
 import ./beam { Beam, Combinations }
 import ./effect { Effect }
 import ./envelope { Envelope }
+import ./loading { Loading }
 import ./points { Divisions, Point, points_of }
 import ./ratio { Ratio }
 import ./section { Place, Section, cross_span, value_at }
@@ -37,6 +38,10 @@ pub fn analyze(beam: Beam, combinations: Combinations, divisions: Divisions) -> 
 
   var spans = List<List<PointResult>>(), supports = List<SupportResult>(), previous_end = Section {}
   for span in 0..beam.spans.size {
+    invariant every loading: Loading {
+      previous_end.under(loading) == solver.arriving(beam, loading, span)
+    }
+
     start = solver.start_of_span(beam, span, previous_end)
     if Reaction.at(beam, span, previous_end, start) is some(reaction) {
       supports.push(reaction.record(edit balance, positions[span], combinations))

@@ -11,15 +11,75 @@
 // Two trials find an unknown, since everything is linear. A run is made of whole bays, so each of
 // its trials solves them in turn. In floats, shooting would lose all its digits within a few dozen
 // spans, so it depends on the arithmetic being exact.
+part proofs/solver
+
 import ./beam { Beam }
 import ./effect { Effect }
+import ./loading { Loading, dead_alone, unloaded }
 import ./ratio { Ratio }
+import ./rational { Rational, whole }
 import ./section { Quantity, Section, cross_span }
+import ./theory { State, at_rest, meets_support, state_at_end }
+
+// The solver's answer for one loading: the state just to the left of a support.
+pub spec fn arriving(beam: Beam, loading: Loading, support: Size) -> State {
+  opaque
+
+  decreases (support, 0)
+
+  if support == 0 { return at_rest() }
+  state_at_end(beam, loading, support - 1, leaving(beam, loading, support - 1))
+}
+
+// And the state just to its right.
+pub spec fn leaving(beam: Beam, loading: Loading, support: Size) -> State {
+  opaque
+
+  decreases (support, 1)
+
+  if support >= beam.spans.size { return at_rest() }
+  turned = aimed(beam, loading, :run, support, arriving(beam, loading, support))
+  aimed(beam, loading, :bay, support, turned)
+}
+
+// Whether the unknowns at a span's start can be found. The solver stops if they can't.
+pub spec fn is_solvable_at(beam: Beam, span: Size) -> Bool {
+  opaque
+  can_aim(beam, :run, span) and can_aim(beam, :bay, span)
+}
+
+pub spec fn is_solvable_up_to(beam: Beam, support: Size) -> Bool {
+  every span in 0..support { is_solvable_at(beam, span) }
+}
+
+// The answer meets every support's conditions, under any loading and for any number of spans.
+pub proof fn answer_meets_supports(beam: Beam, loading: Loading, support: Size) {
+  spec (left, right) = (arriving(beam, loading, support), leaving(beam, loading, support))
+
+  require support <= beam.spans.size, is_solvable_up_to(beam, beam.spans.size)
+
+  claim meets_support(beam, support, left, right)
+
+  stays_on_course(beam, loading, support)
+  unfold arriving(beam, loading, support)
+  unfold leaving(beam, loading, support)
+  unfold aimed(beam, loading, :run, support, left)
+  unfold aimed(beam, loading, :bay, support, aimed(beam, loading, :run, support, left))
+  cases beam.supports[support]
+}
 
 // Returns the section at the start of a span, given the one at the end of the span before, or an
 // empty one for the first. It goes a span at a time, as all the sections of a long beam would take
 // gigabytes.
 pub fn start_of_span(beam: Beam, span: Size, previous_end: Section) -> Section {
+  proved require span < beam.spans.size
+  proved require every loading: Loading {
+    previous_end.under(loading) == arriving(beam, loading, span)
+  }
+
+  claim every loading: Loading { result.under(loading) == leaving(beam, loading, span) }
+  claim is_solvable_at(beam, span)
+
   shoot(beam, :bay, span, shoot(beam, :run, span, previous_end))
 }
 
@@ -49,16 +109,33 @@ fn Stretch.vanishing(self, beam: Beam, right: Size) -> Quantity {
 // If a stretch starts at this span, returns `known` with its unknown set so that the stretch
 // doesn't miss. Otherwise returns it as it is.
 fn shoot(beam: Beam, stretch: Stretch, span: Size, take known: Section) -> Section {
+  proved require span < beam.spans.size
+  claim every loading: Loading {
+    result.under(loading) == aimed(beam, loading, stretch, span, (old known).under(loading))
+  }
+
+  claim can_aim(beam, stretch, span)
+
   if not stretch.is_boundary(beam, span) { return known }
 
   unknown = stretch.unknown(beam, span)
   var start = known.reduced()
   start.get(unknown) = Effect.zero()
+  prove every loading: Loading {
+    start.under(loading) == with_value(known.under(loading), unknown, whole(0))
+  }
+
   from_zero = miss(beam, stretch, span, start)
   start.get(unknown) = Effect.of_dead(Ratio(1))
+  prove start.under(dead_alone()) == with_value(known.under(dead_alone()), unknown, whole(1)) by {
+    rational.zero_and_one(whole(1))
+  }
+
   from_one = miss(beam, stretch, span, start)
 
   rate = from_one.dead_part().minus(from_zero.dead_part())
+  proof rate_from_trials(beam, stretch, span, known.under(dead_alone()))
+  prove rate.value() == rate_of(beam, stretch, span)
   if rate.sign() == 0 { panic("a stable beam has just one solution") }
   start.get(unknown) = from_zero.times(Ratio(-1).over(rate)).reduced()
   start
@@ -66,12 +143,23 @@ fn shoot(beam: Beam, stretch: Stretch, span: Size, take known: Section) -> Secti
 
 // Follows a trial to the right end of its stretch, and returns the quantity that should be zero.
 fn miss(beam: Beam, stretch: Stretch, first_span: Size, trial: Section) -> Effect {
-  var arriving = trial, span = first_span
+  proved require first_span < beam.spans.size
+  claim every loading: Loading {
+    result.under(loading) == miss_of(beam, loading, stretch, first_span, trial.under(loading))
+  }
+
+  var section = trial, span = first_span
   loop {
-    start = if stretch == :run { shoot(beam, :bay, span, arriving) } else { arriving }
+    invariant first_span <= span < beam.spans.size
+    invariant every loading: Loading {
+      miss_of(beam, loading, stretch, span, section.under(loading))
+        == miss_of(beam, loading, stretch, first_span, trial.under(loading))
+    }
+
+    start = if stretch == :run { shoot(beam, :bay, span, section) } else { section }
     end = cross_span(beam, span, start)
     span += 1
     if stretch.is_boundary(beam, span) { return end.get(stretch.vanishing(beam, span)) }
-    arriving = end
+    section = end
   }
 }

@@ -89,3 +89,17 @@ pub spec fn state_at_end(beam: Beam, loading: Loading, span: Int, start: State) 
   length = beam.spans.get(span)?.length else return start
   state_at(beam, loading, start, Cut { span, x: length.value(), side: :right })
 }
+
+// What a support asks of the states just to its left and its right. Beyond the beam's ends, the
+// state is at rest.
+pub spec fn meets_support(beam: Beam, support: Int, left: State, right: State) -> Bool {
+  kind = beam.supports.get(support) else return false
+  is_joint = 0 < support < beam.spans.size
+  is_unbroken = left.slope == right.slope and left.deflection == right.deflection
+  is_in_place = left.deflection == whole(0) and right.deflection == whole(0)
+  (not is_joint or is_unbroken) and match kind {
+    :free => left.shear == right.shear and left.moment == right.moment
+    :pin | :roller => is_in_place and left.moment == right.moment
+    :fixed => is_in_place and left.slope == whole(0) and right.slope == whole(0)
+  }
+}

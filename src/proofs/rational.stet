@@ -219,3 +219,24 @@ pub proof fn linear_terms(
   linear_multiple(b, k, factor, t)
   linear_sum(a, h, b.times(factor), k.times(factor), t)
 }
+
+pub proof fn difference_undoes_sum(x: Rational, y: Rational) {
+  claim x.plus(y).minus(x) == y
+
+  commutes(x, y)
+  sums_regroup(y, x, x.negated())
+  zero_and_one(x)
+  zero_and_one(y)
+}
+
+pub proof fn line_has_root(offset: Rational, rate: Rational) {
+  require rate != whole(0)
+  claim offset.plus(rate.times(offset.times(whole(-1).over(rate)))) == whole(0)
+
+  commutes(rate, offset.times(whole(-1).over(rate)))
+  products_regroup(offset, whole(-1).over(rate), rate)
+  products_regroup(whole(-1), rate.inverse(), rate)
+  inverse_cancels(rate)
+  zero_and_one(whole(-1))
+  zero_and_one(offset)
+}
