@@ -11,7 +11,7 @@
 // Two trials find an unknown, since everything is linear. A run is made of whole bays, so each of
 // its trials solves them in turn. In floats, shooting would lose all its digits within a few dozen
 // spans, so it depends on the arithmetic being exact.
-part proofs/solver
+part proofs/solver, proofs/uniqueness
 
 import ./beam { Beam }
 import ./effect { Effect }
@@ -19,7 +19,7 @@ import ./loading { Loading, dead_alone, unloaded }
 import ./ratio { Ratio }
 import ./rational { Rational, whole }
 import ./section { Quantity, Section, cross_span }
-import ./theory { State, at_rest, meets_support, state_at_end }
+import ./theory { State, at_rest, is_solution, left_of, meets_support, right_of, state_at_end }
 
 // The solver's answer for one loading: the state just to the left of a support.
 pub spec fn arriving(beam: Beam, loading: Loading, support: Size) -> State {
@@ -52,20 +52,46 @@ pub spec fn is_solvable_up_to(beam: Beam, support: Size) -> Bool {
   every span in 0..support { is_solvable_at(beam, span) }
 }
 
-// The answer meets every support's conditions, under any loading and for any number of spans.
-pub proof fn answer_meets_supports(beam: Beam, loading: Loading, support: Size) {
-  spec (left, right) = (arriving(beam, loading, support), leaving(beam, loading, support))
+// The solver's state at the start of each span.
+pub spec fn answer(beam: Beam, loading: Loading) -> [State] {
+  opaque
 
-  require support <= beam.spans.size, is_solvable_up_to(beam, beam.spans.size)
+  claim result.size == beam.spans.size
+  claim every span in 0..result.size { result[span] == leaving(beam, loading, span) }
 
-  claim meets_support(beam, support, left, right)
+  range_list(0, beam.spans.size).map(span => leaving(beam, loading, span))
+}
 
-  stays_on_course(beam, loading, support)
-  unfold arriving(beam, loading, support)
-  unfold leaving(beam, loading, support)
-  unfold aimed(beam, loading, :run, support, left)
-  unfold aimed(beam, loading, :bay, support, aimed(beam, loading, :run, support, left))
-  cases beam.supports[support]
+// The answer obeys beam theory and the supports, under any loading and for any number of spans.
+pub proof fn answer_is_a_solution(beam: Beam, loading: Loading) {
+  spec starts = answer(beam, loading)
+
+  require is_solvable_up_to(beam, beam.spans.size)
+
+  claim is_solution(beam, loading, starts)
+
+  prove every support in 0..=beam.spans.size {
+    meets_support(beam, support, left_of(beam, loading, starts, support), right_of(starts, support))
+  } by {
+    answer_meets_supports(beam, loading, support)
+    answer_at_support(beam, loading, support)
+  }
+}
+
+pub proof fn answer_at_support(beam: Beam, loading: Loading, support: Size) {
+  require support <= beam.spans.size
+  claim left_of(beam, loading, answer(beam, loading), support) == arriving(beam, loading, support)
+  claim right_of(answer(beam, loading), support) == leaving(beam, loading, support)
+}
+
+// Nothing else does, so `is_solution` leaves out no condition that the answer depends on.
+pub proof fn answer_is_the_only_solution(beam: Beam, loading: Loading, starts: [State]) {
+  require is_solvable_up_to(beam, beam.spans.size), is_solution(beam, loading, starts)
+  claim starts == answer(beam, loading)
+
+  prove every span in 0..starts.size { starts[span] == leaving(beam, loading, span) } by {
+    solution_is_found(beam, loading, starts, span)
+  }
 }
 
 // Returns the section at the start of a span, given the one at the end of the span before, or an

@@ -103,3 +103,18 @@ pub spec fn meets_support(beam: Beam, support: Int, left: State, right: State) -
     :fixed => is_in_place and left.slope == whole(0) and right.slope == whole(0)
   }
 }
+
+// In these three, `starts` has the state at the start of each span.
+
+pub spec fn left_of(beam: Beam, loading: Loading, starts: [State], support: Int) -> State {
+  start = starts.get(support - 1) else return at_rest()
+  state_at_end(beam, loading, support - 1, start)
+}
+
+pub spec fn right_of(starts: [State], support: Int) -> State { starts.get(support) else at_rest() }
+
+pub spec fn is_solution(beam: Beam, loading: Loading, starts: [State]) -> Bool {
+  starts.size == beam.spans.size and every support in 0..=beam.spans.size {
+    meets_support(beam, support, left_of(beam, loading, starts, support), right_of(starts, support))
+  }
+}

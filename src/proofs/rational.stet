@@ -240,3 +240,17 @@ pub proof fn line_has_root(offset: Rational, rate: Rational) {
   zero_and_one(whole(-1))
   zero_and_one(offset)
 }
+
+pub proof fn line_has_one_root(offset: Rational, rate: Rational, root: Rational) {
+  require rate != whole(0), offset.plus(rate.times(root)) == whole(0)
+  claim root == offset.times(whole(-1).over(rate))
+
+  difference_undoes_sum(offset, rate.times(root))
+  zero_and_one(offset.negated())
+  prove rate.times(root) == offset.negated()
+  products_regroup(offset, whole(-1), rate.inverse())
+  commutes(rate.times(root), rate.inverse())
+  products_regroup(rate.inverse(), rate, root)
+  inverse_cancels(rate)
+  zero_and_one(root)
+}

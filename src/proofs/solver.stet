@@ -239,3 +239,18 @@ proof fn stays_on_course(beam: Beam, loading: Loading, support: Size) {
     unfold miss_of(beam, loading, :bay, span, start)
   }
 }
+
+proof fn answer_meets_supports(beam: Beam, loading: Loading, support: Size) {
+  spec (left, right) = (arriving(beam, loading, support), leaving(beam, loading, support))
+
+  require support <= beam.spans.size, is_solvable_up_to(beam, beam.spans.size)
+
+  claim meets_support(beam, support, left, right)
+
+  stays_on_course(beam, loading, support)
+  unfold arriving(beam, loading, support)
+  unfold leaving(beam, loading, support)
+  unfold aimed(beam, loading, :run, support, left)
+  unfold aimed(beam, loading, :bay, support, aimed(beam, loading, :run, support, left))
+  cases beam.supports[support]
+}
