@@ -1,13 +1,17 @@
 // Solves a beam, and gathers the envelopes along its spans and at its supports.
+part proofs/analysis
+
 import ./balance { Balance }
-import ./beam { Beam, Combinations }
+import ./beam { Beam, Combination, Combinations }
 import ./effect { Effect }
-import ./envelope { Envelope }
-import ./loading { Loading }
+import ./envelope { Envelope, Extreme }
+import ./loading { Loading, loading_of }
 import ./points { Divisions, Point, points_of }
 import ./ratio { Ratio }
-import ./section { Place, Section, cross_span, value_at }
-import ./solver
+import ./rational { Rational }
+import ./section { Place, Quantity, Section, cross_span, value_at }
+import ./solver { answer, arriving, leaving }
+import ./theory { Gauge, State, is_solution, position_of, reading }
 
 // `position` is from the left end of the beam. Deflection is in m.
 pub data PointResult {
@@ -24,50 +28,184 @@ pub data Unfactored { dead: Ratio, live: Ratio }
 // The force is upward. The moment is counterclockwise, and only a fixed support has one.
 pub data SupportResult { index: Size, unfactored: Unfactored, force: Envelope, moment: Envelope? }
 
-// `supports` leaves out the free ones.
-pub data Analysis {
-  spans: List<List<PointResult>>,
-  supports: List<SupportResult>,
-  total_load: Unfactored,
+// All that the report prints. Only this module can make one, and it has to prove these claims.
+pub type Analysis {
+  pub readonly beam: Beam,
+  pub readonly combinations: Combinations,
+  pub readonly spans: List<List<PointResult>>,
+  pub readonly supports: List<SupportResult>,
+  pub readonly total_load: Unfactored,
+}
+  // Under any loading, `answer` is the one solution of beam theory that the supports allow.
+  claim every loading: Loading { is_only_solution(@beam, loading, answer(@beam, loading)) }
+
+  // Every span has results, and their positions and envelopes are those of that solution.
+  claim @spans.size == @beam.spans.size
+  claim every span, results in @spans { are_true_of_span(results, @beam, @combinations, span) }
+
+  // So has every support that isn't free, in order.
+  claim @supports.map(result => Int(result.index)) == real_supports(@beam, @beam.supports.size)
+  claim every result in @supports { result.is_true_of(@beam, @combinations) }
+
+pub spec fn is_only_solution(beam: Beam, loading: Loading, starts: [State]) -> Bool {
+  opaque
+  is_solution(beam, loading, starts) and every other: [State] {
+    if is_solution(beam, loading, other) { other == starts }
+  }
+}
+
+pub spec fn true_value(beam: Beam, loading: Loading, gauge: Gauge) -> Rational {
+  opaque
+  reading(beam, loading, answer(beam, loading), gauge)
+}
+
+// The named combinations and spans give exactly the envelope's two values, and no combination and
+// no arrangement gives one outside them.
+pub spec fn is_true_envelope(
+  envelope: Envelope,
+  beam: Beam,
+  combinations: [Combination],
+  gauge: Gauge,
+) -> Bool {
+  opaque
+  is_true_extreme(envelope.highest, beam, combinations, gauge)
+    and is_true_extreme(envelope.lowest, beam, combinations, gauge)
+    and every combination in combinations {
+      every loaded: [Bool] {
+        envelope.contains(true_value(beam, loading_of(combination, loaded), gauge))
+      }
+    }
+}
+
+pub spec fn is_true_extreme(
+  extreme: Extreme,
+  beam: Beam,
+  combinations: [Combination],
+  gauge: Gauge,
+) -> Bool {
+  combinations.get(extreme.combination) is some(combination)
+    and extreme.value.value() == true_value(beam, loading_of(combination, extreme.loaded), gauge)
+}
+
+pub spec fn PointResult.is_true_of(
+  self,
+  beam: Beam,
+  combinations: [Combination],
+  span: Int,
+) -> Bool {
+  opaque
+  cut = theory.Cut { span, x: @point.offset.value(), side: @point.side }
+  @position.value() == position_of(beam, span).plus(cut.x)
+    and is_true_envelope(@shear, beam, combinations, :inside(cut, :shear))
+    and is_true_envelope(@moment, beam, combinations, :inside(cut, :moment))
+    and is_true_envelope(@deflection, beam, combinations, :inside(cut, :deflection))
+}
+
+pub spec fn are_true_of_span(
+  results: [PointResult],
+  beam: Beam,
+  combinations: [Combination],
+  span: Int,
+) -> Bool {
+  opaque
+  every result in results { result.is_true_of(beam, combinations, span) }
+}
+
+pub spec fn SupportResult.is_true_of(self, beam: Beam, combinations: [Combination]) -> Bool {
+  opaque
+  is_true_envelope(@force, beam, combinations, :support_force(@index))
+    and (@moment is not none) == (beam.supports.get(@index) is some(:fixed))
+    and if @moment is some(moment) {
+      is_true_envelope(moment, beam, combinations, :support_moment(@index))
+    }
+}
+
+// Those of the first `count` supports that aren't free.
+pub spec fn real_supports(beam: Beam, count: Int) -> [Int] {
+  range_list(0, count).filter(support => beam.supports.get(support) is not some(:free))
 }
 
 pub fn analyze(beam: Beam, combinations: Combinations, divisions: Divisions) -> Analysis {
+  claim result.beam == beam and result.combinations == combinations
+
   positions = beam.support_positions()
   var balance = Balance.of_loads(beam)
   total_load = unfactored(balance.force.times(Ratio(-1)))
 
   var spans = List<List<PointResult>>(), supports = List<SupportResult>(), previous_end = Section {}
   for span in 0..beam.spans.size {
-    invariant every loading: Loading {
-      previous_end.under(loading) == solver.arriving(beam, loading, span)
-    }
+    invariant is_arriving(previous_end, beam, span), solver.is_solvable_up_to(beam, span)
+    invariant spans.size == span
+    invariant every done, results in spans { are_true_of_span(results, beam, combinations, done) }
+    invariant are_first_supports(supports, beam, combinations, span)
 
     start = solver.start_of_span(beam, span, previous_end)
     if Reaction.at(beam, span, previous_end, start) is some(reaction) {
-      supports.push(reaction.record(edit balance, positions[span], combinations))
+      reaction.add_to(edit balance, positions[span])
+      supports.push(reaction.result(beam, combinations))
     }
 
-    spans.push(points_of(beam.spans[span], divisions).map(point => {
-      place = Place { span, offset: point.offset, side: point.side }
-      PointResult {
-        point,
-        position: positions[span].plus(point.offset),
-        shear: Envelope.of(value_at(beam, start, place, :shear), combinations),
-        moment: Envelope.of(value_at(beam, start, place, :moment), combinations),
-        deflection: Envelope.of(value_at(beam, start, place, :deflection), combinations),
-      }
-    }))
-
+    points = points_of(beam.spans[span], divisions)
+    spans.push(span_results(beam, combinations, span, positions[span], start, points))
     previous_end = cross_span(beam, span, start)
   }
 
   last = beam.spans.size
   if Reaction.at(beam, last, previous_end, Section {}) is some(reaction) {
-    supports.push(reaction.record(edit balance, positions[last], combinations))
+    reaction.add_to(edit balance, positions[last])
+    supports.push(reaction.result(beam, combinations))
   }
 
   if not balance.is_exact() { panic("the support forces don't balance the loads") }
-  Analysis { spans, supports, total_load }
+  proof has_one_solution(beam)
+  Analysis { beam, combinations, spans, supports, total_load }
+}
+
+// `origin` is the position of the span's left end, and `start` is the section there.
+fn span_results(
+  beam: Beam,
+  combinations: Combinations,
+  span: Size,
+  origin: Ratio,
+  start: Section,
+  points: [Point],
+) -> List<PointResult> {
+  proved require span < beam.spans.size, origin.value() == position_of(beam, span)
+  proved require is_leaving(start, beam, span)
+  claim result.map(each => each.point) == points
+  claim are_true_of_span(result, beam, combinations, span)
+
+  points.map(point => {
+    place = Place { span, offset: point.offset, side: point.side }
+    PointResult {
+      point,
+      position: origin.plus(point.offset),
+      shear: envelope_at(beam, combinations, start, place, :shear),
+      moment: envelope_at(beam, combinations, start, place, :moment),
+      deflection: envelope_at(beam, combinations, start, place, :deflection),
+    }
+  })
+}
+
+fn envelope_at(
+  beam: Beam,
+  combinations: Combinations,
+  start: Section,
+  place: Place,
+  quantity: Quantity,
+) -> Envelope {
+  spec gauge = Gauge.inside(place.cut(), quantity)
+  proved require place.span < beam.spans.size, is_leaving(start, beam, place.span)
+  claim is_true_envelope(result, beam, combinations, gauge)
+
+  effect = value_at(beam, start, place, quantity)
+  envelope = Envelope.of(effect, combinations)
+  prove every loading: Loading { effect.under(loading) == true_value(beam, loading, gauge) } by {
+    solver.answer_at_support(beam, loading, place.span)
+  }
+
+  proof envelope_is_true(envelope, effect, beam, combinations, gauge)
+  envelope
 }
 
 fn unfactored(force: Effect) -> Unfactored {
@@ -79,6 +217,20 @@ type Reaction { support: Size, force: Effect, moment: Effect? }
 // A support's reaction is the jump from the section on its left to the one on its right. A jump
 // that this kind of support can't supply is left out, so that the balance check would notice it.
 fn Reaction.at(beam: Beam, support: Size, left: Section, right: Section) -> Reaction? {
+  proved require support < beam.supports.size
+  proved require is_arriving(left, beam, support), is_leaving(right, beam, support)
+  claim (result is none) == (beam.supports[support] == :free)
+  claim if result is some(reaction) { reaction.support == support and reaction.is_true_of(beam) }
+
+  prove every loading: Loading {
+    true_value(beam, loading, :support_force(support))
+        == right.shear.under(loading).minus(left.shear.under(loading))
+      and true_value(beam, loading, :support_moment(support))
+        == left.moment.under(loading).minus(right.moment.under(loading))
+  } by {
+    solver.answer_at_support(beam, loading, support)
+  }
+
   kind = beam.supports[support]
   if not kind.stops_deflection { return none }
   Reaction {
@@ -88,15 +240,21 @@ fn Reaction.at(beam: Beam, support: Size, left: Section, right: Section) -> Reac
   }
 }
 
-// Adds the reaction to the balance, and returns its envelopes.
-fn Reaction.record(
-  self,
-  edit balance: Balance,
-  position: Ratio,
-  combinations: Combinations,
-) -> SupportResult {
+fn Reaction.add_to(self, edit balance: Balance, position: Ratio) {
   balance.add_force(@force, position)
   if @moment is some(moment) { balance.add_moment(moment) }
+}
+
+fn Reaction.result(self, beam: Beam, combinations: Combinations) -> SupportResult {
+  proved require @is_true_of(beam)
+  claim result.index == @support
+  claim result.is_true_of(beam, combinations) by {
+    envelope_is_true(result.force, @force, beam, combinations, :support_force(@support))
+    if (result.moment, @moment) is (some(envelope), some(moment)) {
+      envelope_is_true(envelope, moment, beam, combinations, :support_moment(@support))
+    }
+  }
+
   SupportResult {
     index: @support,
     unfactored: unfactored(@force),

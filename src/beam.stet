@@ -1,6 +1,7 @@
 // A beam and its loads. Lengths are in m, forces in kN and stiffness in kN·m². Loads act downward.
 import ./ratio { Ratio }
 import ./supports { Support, instability }
+import ./theory { position_of }
 
 pub type Positive = Ratio where it.sign() > 0
 
@@ -36,8 +37,19 @@ pub fn Beam.new(take spans: List<Span>, take supports: List<Support>) -> Beam {
 
 // Returns each support's distance from the beam's left end.
 pub fn Beam.support_positions(self) -> List<Ratio> {
+  claim result.size == @supports.size
+  claim every support, position in result { position.value() == position_of(self, support) }
+
   var positions: List<Ratio> = [Ratio(0)]
-  for index, span in @spans { positions.push(positions[index].plus(span.length)) }
+  for index, span in @spans {
+    invariant positions.size == index + 1
+    invariant every support, position in positions {
+      position.value() == position_of(self, support)
+    }
+
+    positions.push(positions[index].plus(span.length))
+  }
+
   positions
 }
 

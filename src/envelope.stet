@@ -6,7 +6,9 @@ part proofs/envelope
 import big { Integer }
 import ./beam { Combination, Combinations }
 import ./effect { Effect, loaded_sum }
+import ./loading { loading_of }
 import ./ratio { Ratio }
+import ./rational { Rational, fraction }
 
 // `combination` is an index. `loaded[i]` says whether span i carries its live load, and spans past
 // the end of the list don't.
@@ -38,6 +40,25 @@ pub spec fn is_reached(effect: Effect, combinations: [Combination], extreme: Ext
     and excess(effect, combinations[extreme.combination], extreme.loaded, extreme.value) == 0
 }
 
+pub spec fn Envelope.contains(self, value: Rational) -> Bool {
+  not @highest.value.value().is_below(value) and not value.is_below(@lowest.value.value())
+}
+
+// What `Envelope.of` claims about numerators, said of the Effect's values.
+pub spec fn Envelope.is_of(self, effect: Effect, combinations: [Combination]) -> Bool {
+  opaque
+  is_value_under(effect, combinations, @highest)
+    and is_value_under(effect, combinations, @lowest)
+    and every combination in combinations {
+      every loaded: [Bool] { @contains(effect.under(loading_of(combination, loaded))) }
+    }
+}
+
+pub spec fn is_value_under(effect: Effect, combinations: [Combination], extreme: Extreme) -> Bool {
+  combinations.get(extreme.combination) is some(combination)
+    and extreme.value.value() == effect.under(loading_of(combination, extreme.loaded))
+}
+
 // Of combinations that tie, the first is named. A span whose load changes nothing is left unloaded.
 pub fn Envelope.of(effect: Effect, combinations: Combinations) -> Envelope {
   // The named combination and spans give exactly the reported value.
@@ -50,6 +71,10 @@ pub fn Envelope.of(effect: Effect, combinations: Combinations) -> Envelope {
       excess(effect, combination, loaded, result.highest.value) <= 0
         and excess(effect, combination, loaded, result.lowest.value) >= 0
     }
+  }
+
+  claim result.is_of(effect, combinations) by {
+    excesses_make_envelope(result, effect, combinations)
   }
 
   furthest = Furthest { raising: arrange(effect.live, 1), lowering: arrange(effect.live, -1) }

@@ -65,13 +65,7 @@ fn main() -> u8 {
   }
 
   analysis = analyze(problem.beam, problem.combinations, options.divisions)
-  report = Report {
-    supports: problem.beam.supports,
-    combinations: problem.combinations,
-    analysis,
-    decimals: options.decimals,
-  }
-
+  report = Report { analysis, decimals: options.decimals }
   io.write_stdout(report.text()) catch e { return complain(:lost_output, "output was lost: {e}") }
 
   0

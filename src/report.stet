@@ -1,11 +1,9 @@
 // Lays an analysis out as text. Spans and supports are numbered from 1.
 import unicode { Align, format_table }
 import ./analysis { Analysis, PointResult }
-import ./beam { Combination }
 import ./envelope { Envelope, Extreme }
 import ./ratio { Ratio, max_exponent }
 import ./span_list
-import ./supports { Support }
 
 pub type Decimals = Int where 0 <= it <= max_exponent
 
@@ -24,12 +22,7 @@ fn Measure.of(self, result: PointResult) -> read Envelope {
   }
 }
 
-pub data Report {
-  supports: [Support],
-  combinations: [Combination],
-  analysis: read Analysis,
-  decimals: Decimals,
-}
+pub data Report { analysis: read Analysis, decimals: Decimals }
 
 pub fn Report.text(self) -> Text {
   var blocks: List<Text> = [@multipliers(), @peaks(), @support_forces()]
@@ -46,7 +39,7 @@ pub fn Report.text(self) -> Text {
 fn Report.multipliers(self) -> Text {
   places = max(@decimals, 3)
   var rows: List<List<Text>> = [["name", "dead", "live"]]
-  for combination in @combinations {
+  for combination in @analysis.combinations {
     rows.push([
       combination.name,
       combination.dead.to_fixed(places),
@@ -160,10 +153,12 @@ fn Report.envelope(self, envelope: Envelope, scale: Int = 1) -> List<Text> {
 }
 
 fn Report.cause(self, extreme: Extreme) -> List<Text> {
-  [@combinations[extreme.combination].name, span_list.describe(extreme.loaded)]
+  [@analysis.combinations[extreme.combination].name, span_list.describe(extreme.loaded)]
 }
 
-fn Report.support_name(self, index: Size) -> List<Text> { ["{index + 1}", @supports[index].name] }
+fn Report.support_name(self, index: Size) -> List<Text> {
+  ["{index + 1}", @analysis.beam.supports[index].name]
+}
 
 // The space after an unmarked position keeps the column's digits in line.
 fn Report.position(self, result: PointResult) -> Text {

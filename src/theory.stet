@@ -118,3 +118,23 @@ pub spec fn is_solution(beam: Beam, loading: Loading, starts: [State]) -> Bool {
     meets_support(beam, support, left_of(beam, loading, starts, support), right_of(starts, support))
   }
 }
+
+// Something that can be read off a solution. A support's force is upward, and its moment is
+// counterclockwise.
+pub spec type Gauge = inside(Cut, Quantity) | support_force(Int) | support_moment(Int)
+
+pub spec fn reading(beam: Beam, loading: Loading, starts: [State], gauge: Gauge) -> Rational {
+  match gauge {
+    :inside(cut, quantity) => state_at(beam, loading, right_of(starts, cut.span), cut).get(quantity)
+    :support_force(support) =>
+      right_of(starts, support).shear.minus(left_of(beam, loading, starts, support).shear)
+    :support_moment(support) =>
+      left_of(beam, loading, starts, support).moment.minus(right_of(starts, support).moment)
+  }
+}
+
+// A support's distance from the beam's left end.
+pub spec fn position_of(beam: Beam, support: Int) -> Rational {
+  span = beam.spans.get(support - 1) else return whole(0)
+  position_of(beam, support - 1).plus(span.length.value())
+}

@@ -131,3 +131,65 @@ proof fn divided_value_bounds(
     )
   }
 }
+
+proof fn combined_value(effect: Effect, combination: Combination, loaded: [Bool]) {
+  claim effect.under(loading_of(combination, loaded)) == fraction(
+    combined_numerator(effect, combination, loaded),
+    combined_denominator(combination) * effect.denominator.value(),
+  )
+
+  (dead, live) = (effect.dead.value(), loaded_sum(effect.live, loaded))
+  (a, b) = (combination.dead.numerator.value(), combination.dead.denominator.value())
+  (c, d) = (combination.live.numerator.value(), combination.live.denominator.value())
+  e = effect.denominator.value()
+  rational.multiply_fractions(dead, e, a, b)
+  rational.multiply_fractions(live, e, c, d)
+  rational.add_fractions(dead * a, e * b, live * c, e * d)
+  rational.equal_fractions(
+    dead * a * (e * d) + live * c * (e * b),
+    e * b * (e * d),
+    a * d * dead + c * b * live,
+    b * d * e,
+  )
+}
+
+proof fn excess_compares(effect: Effect, combination: Combination, loaded: [Bool], value: Ratio) {
+  spec actual = effect.under(loading_of(combination, loaded))
+  spec difference = excess(effect, combination, loaded, value)
+  claim (difference == 0) == (value.value() == actual)
+  claim (difference > 0) == value.value().is_below(actual)
+  claim (difference < 0) == actual.is_below(value.value())
+
+  combined_value(effect, combination, loaded)
+  top = combined_numerator(effect, combination, loaded)
+  bottom = combined_denominator(combination) * effect.denominator.value()
+  (a, b) = (value.numerator.value(), value.denominator.value())
+  rational.equal_fractions(a, b, top, bottom)
+  rational.compare_fractions(a, b, top, bottom)
+  rational.compare_fractions(top, bottom, a, b)
+}
+
+proof fn excesses_make_envelope(envelope: Envelope, effect: Effect, combinations: [Combination]) {
+  spec (highest, lowest) = (envelope.highest, envelope.lowest)
+
+  require is_reached(effect, combinations, highest), is_reached(effect, combinations, lowest)
+  require every combination in combinations {
+    every loaded: [Bool] {
+      excess(effect, combination, loaded, highest.value) <= 0
+        and excess(effect, combination, loaded, lowest.value) >= 0
+    }
+  }
+
+  claim envelope.is_of(effect, combinations)
+
+  excess_compares(effect, combinations[highest.combination], highest.loaded, highest.value)
+  excess_compares(effect, combinations[lowest.combination], lowest.loaded, lowest.value)
+  prove every combination in combinations {
+    every loaded: [Bool] {
+      envelope.contains(effect.under(loading_of(combination, loaded)))
+    }
+  } by {
+    excess_compares(effect, combination, loaded, highest.value)
+    excess_compares(effect, combination, loaded, lowest.value)
+  }
+}

@@ -1,0 +1,54 @@
+// The terms and lemmas behind the claims of Analysis.
+part of analysis
+
+spec fn is_arriving(section: Section, beam: Beam, support: Size) -> Bool {
+  every loading: Loading { section.under(loading) == arriving(beam, loading, support) }
+}
+
+spec fn is_leaving(section: Section, beam: Beam, support: Size) -> Bool {
+  every loading: Loading { section.under(loading) == leaving(beam, loading, support) }
+}
+
+spec fn is_true_effect(effect: Effect, beam: Beam, gauge: Gauge) -> Bool {
+  every loading: Loading { effect.under(loading) == true_value(beam, loading, gauge) }
+}
+
+spec fn Reaction.is_true_of(self, beam: Beam) -> Bool {
+  opaque
+  is_true_effect(@force, beam, :support_force(@support))
+    and (@moment is not none) == (beam.supports.get(@support) is some(:fixed))
+    and if @moment is some(moment) { is_true_effect(moment, beam, :support_moment(@support)) }
+}
+
+spec fn are_first_supports(
+  results: [SupportResult],
+  beam: Beam,
+  combinations: [Combination],
+  count: Int,
+) -> Bool {
+  results.map(result => Int(result.index)) == real_supports(beam, count)
+    and every result in results { result.is_true_of(beam, combinations) }
+}
+
+proof fn envelope_is_true(
+  envelope: Envelope,
+  effect: Effect,
+  beam: Beam,
+  combinations: [Combination],
+  gauge: Gauge,
+) {
+  require envelope.is_of(effect, combinations), is_true_effect(effect, beam, gauge)
+  claim is_true_envelope(envelope, beam, combinations, gauge)
+}
+
+proof fn has_one_solution(beam: Beam) {
+  require solver.is_solvable_up_to(beam, beam.spans.size)
+  claim every loading: Loading { is_only_solution(beam, loading, answer(beam, loading)) } by {
+    solver.answer_is_a_solution(beam, loading)
+    prove every other: [State] {
+      if is_solution(beam, loading, other) { other == answer(beam, loading) }
+    } by {
+      solver.answer_is_the_only_solution(beam, loading, other)
+    }
+  }
+}
