@@ -5,12 +5,13 @@ import ./balance { Balance }
 import ./beam { Beam, Combination, Combinations }
 import ./effect { Effect }
 import ./envelope { Envelope, Extreme }
-import ./loading { Loading, loading_of }
+import ./loading { Loading, all_live_alone, dead_alone, loading_of }
 import ./points { Divisions, Point, points_of }
 import ./ratio { Ratio }
 import ./rational { Rational }
 import ./section { Place, Quantity, Section, cross_span, value_at }
 import ./solver { answer, arriving, leaving }
+import ./statics { is_balanced, net_of_loads, net_with_supports }
 import ./theory { Gauge, State, is_solution, position_of, reading }
 
 // `position` is from the left end of the beam. Deflection is in m.
@@ -46,6 +47,15 @@ pub type Analysis {
   // So has every support that isn't free, in order.
   claim @supports.map(result => Int(result.index)) == real_supports(@beam, @beam.supports.size)
   claim every result in @supports { result.is_true_of(@beam, @combinations) }
+
+  // Those supports' forces and moments balance the loads. The proof is the check in `analyze`.
+  claim every loading: Loading { is_balanced(@beam, loading, answer(@beam, loading)) }
+  claim @total_load.dead.value() == total_weight(@beam, dead_alone())
+  claim @total_load.live.value() == total_weight(@beam, all_live_alone())
+
+pub spec fn total_weight(beam: Beam, loading: Loading) -> Rational {
+  net_of_loads(beam, loading, beam.spans.size).force.negated()
+}
 
 pub spec fn is_only_solution(beam: Beam, loading: Loading, starts: [State]) -> Bool {
   opaque
@@ -113,7 +123,10 @@ pub spec fn are_true_of_span(
 
 pub spec fn SupportResult.is_true_of(self, beam: Beam, combinations: [Combination]) -> Bool {
   opaque
-  is_true_envelope(@force, beam, combinations, :support_force(@index))
+  force = Gauge.support_force(@index)
+  is_true_envelope(@force, beam, combinations, force)
+    and @unfactored.dead.value() == true_value(beam, dead_alone(), force)
+    and @unfactored.live.value() == true_value(beam, all_live_alone(), force)
     and (@moment is not none) == (beam.supports.get(@index) is some(:fixed))
     and if @moment is some(moment) {
       is_true_envelope(moment, beam, combinations, :support_moment(@index))
@@ -138,10 +151,11 @@ pub fn analyze(beam: Beam, combinations: Combinations, divisions: Divisions) -> 
     invariant spans.size == span
     invariant every done, results in spans { are_true_of_span(results, beam, combinations, done) }
     invariant are_first_supports(supports, beam, combinations, span)
+    invariant has_first_supports(balance, beam, span)
 
     start = solver.start_of_span(beam, span, previous_end)
     if Reaction.at(beam, span, previous_end, start) is some(reaction) {
-      reaction.add_to(edit balance, positions[span])
+      reaction.add_to(edit balance, beam, positions[span])
       supports.push(reaction.result(beam, combinations))
     }
 
@@ -152,7 +166,7 @@ pub fn analyze(beam: Beam, combinations: Combinations, divisions: Divisions) -> 
 
   last = beam.spans.size
   if Reaction.at(beam, last, previous_end, Section {}) is some(reaction) {
-    reaction.add_to(edit balance, positions[last])
+    reaction.add_to(edit balance, beam, positions[last])
     supports.push(reaction.result(beam, combinations))
   }
 
@@ -240,7 +254,14 @@ fn Reaction.at(beam: Beam, support: Size, left: Section, right: Section) -> Reac
   }
 }
 
-fn Reaction.add_to(self, edit balance: Balance, position: Ratio) {
+fn Reaction.add_to(self, edit balance: Balance, beam: Beam, position: Ratio) {
+  proved require @is_true_of(beam), beam.supports.get(@support) is some(:pin | :roller | :fixed)
+  proved require position.value() == position_of(beam, @support)
+  proved require has_first_supports(balance, beam, @support)
+  claim has_first_supports(balance, beam, @support + 1) by {
+    reaction_counts(self, beam, old balance, balance)
+  }
+
   balance.add_force(@force, position)
   if @moment is some(moment) { balance.add_moment(moment) }
 }

@@ -6,7 +6,7 @@
 part proofs/effect
 
 import big { Integer }
-import ./loading { Loading, dead_alone }
+import ./loading { Loading, all_live_alone, dead_alone }
 import ./ratio { Ratio, exact_quotient, gcd }
 import ./rational { Rational, fraction, whole }
 
@@ -81,14 +81,29 @@ pub fn Effect.dead_part(self) -> Ratio {
 
 // The sum of the live parts, as when every span is loaded.
 pub fn Effect.full_live_part(self) -> Ratio {
+  claim result.value() == @under(all_live_alone()) by {
+    sum_of_enough(@live, all_live_alone().loaded, @live.size)
+    rational.zero_and_one(fraction(@dead.value(), @denominator.value()))
+    rational.zero_and_one(result.value())
+  }
+
   var numerator = Integer.from_int(0)
-  for part in @live { numerator = numerator.add(part) }
+  for span, part in @live {
+    invariant numerator.value() == sum_of_first(@live, all_live_alone().loaded, span)
+
+    numerator = numerator.add(part)
+  }
+
   Ratio { numerator, denominator: @denominator }
+}
+
+pub spec fn Effect.has_no_parts(self) -> Bool {
+  @dead.value() == 0 and every part in @live { part.value() == 0 }
 }
 
 // True if the quantity is zero whichever loads are present.
 pub fn Effect.is_zero(self) -> Bool {
-  claim result == (@dead.value() == 0 and every part in @live { part.value() == 0 })
+  claim result == @has_no_parts()
   claim if result {
     every loading: Loading { @under(loading) == whole(0) }
   } by {

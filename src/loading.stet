@@ -17,3 +17,13 @@ pub spec fn loading_of(combination: Combination, loaded: [Bool]) -> Loading {
 pub spec fn unloaded() -> Loading { Loading { dead: whole(0), live: whole(0), loaded: [] } }
 
 pub spec fn dead_alone() -> Loading { Loading { dead: whole(1), live: whole(0), loaded: [] } }
+
+// No beam has more spans than this loads.
+pub spec fn all_live_alone() -> Loading {
+  opaque
+
+  claim result.dead == whole(0), result.live == whole(1), result.loaded.size == Size.max_items()
+  claim every is_loaded in result.loaded { is_loaded }
+
+  Loading { dead: whole(0), live: whole(1), loaded: range_list(0, Size.max_items()).map(_ => true) }
+}

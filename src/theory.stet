@@ -124,6 +124,7 @@ pub spec fn is_solution(beam: Beam, loading: Loading, starts: [State]) -> Bool {
 pub spec type Gauge = inside(Cut, Quantity) | support_force(Int) | support_moment(Int)
 
 pub spec fn reading(beam: Beam, loading: Loading, starts: [State], gauge: Gauge) -> Rational {
+  opaque
   match gauge {
     :inside(cut, quantity) => state_at(beam, loading, right_of(starts, cut.span), cut).get(quantity)
     :support_force(support) =>
