@@ -67,6 +67,36 @@ test "a mistake is reported with its line" {
   expect_mistake("backward", "ULS", 12, "already a combination named `ULS`")
 }
 
+test "so is a distance past the span's end, a backward range or a name that's used again later" {
+  expect_mistake("to 1.5", "to 1.6", 8, "outside the span")
+  expect_mistake("from 0.5 to 1.5", "from 1.5 to 0.5", 8, "must be less than")
+  expect_mistake("combination L", "combination ULS", 14, "already a combination named `ULS`")
+}
+
+// Returns the line of the mistake that's found when one line of the sample has these words.
+fn line_of_mistake(index: Int, words: [Str]) -> Int? {
+  var lines = sample.lines().map(line => "{line}")
+  lines[index] = words.join(" ")
+  _ = parse(lines.join("\n")) catch Mistake(found) { return found.line }
+  none
+}
+
+test "no word is skipped or guessed at, whether it's extra, misspelled or missing" {
+  for index, line in sample.lines() {
+    words = line.cut('#').0.words().list()
+    for at in 0..=words.size {
+      expect line_of_mistake(index, words[..at] + ["oops"] + words[at..]) == index + 1
+      if at == words.size { continue }
+
+      expect line_of_mistake(index, words[..at] + words[at + 1..]) == index + 1
+      is_name = words[0] == "combination" and at == 1
+      if not is_name {
+        expect line_of_mistake(index, words[..at] + ["oops"] + words[at + 1..]) == index + 1
+      }
+    }
+  }
+}
+
 test "supports and spans have to take turns" {
   expect_mistake("support fixed", "", 3, "needs a support before it")
   expect_mistake("support roller", "", 7, "needs a support before it")

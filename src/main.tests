@@ -2,6 +2,7 @@
 import server/scenarios { CommandResult, run_command }
 import ./expected { Expected, Mesh, Multipliers }
 import ./model { ShortSketch, Sketch, SketchLoad, SketchSpan, long_sketch }
+import ./printed { read_tables }
 
 // With w = 10 kN/m and L = 4 m on two equal spans, the textbook's values for each span's load are
 // -wL²/16 = -10 over the middle support, and 7wL/16, 10wL/16 and -wL/16 at the three supports.
@@ -141,6 +142,26 @@ test "so it is on 24 unequal spans with mixed supports" (seed: u64) with scenari
   set_time_limit(120s)
   combinations = [Multipliers { dead: 14, live: 16 }, Multipliers { dead: 9, live: -3 }]
   expect_report(Expected.of(long_sketch(24, seed), combinations, :halves) else panic("it's stable"))
+}
+
+const cantilever =
+  "support fixed\nspan 1 EI 1000\ndead point 1 at 1\nsupport free\ncombination D dead 1"
+
+// Returns the rows of the report's last table.
+fn deflections(arguments: Str) -> List<List<Text>> {
+  read_tables(run(arguments, cantilever).stdout).last()?.rows else panic("there's no report")
+}
+
+test "a span has ten divisions, unless the command says otherwise" with scenarios {
+  for (arguments, divisions) in [("-", 10), ("- --divisions 125", 125)] {
+    expect deflections(arguments).map(row => row[1])
+      == List.filled_by(divisions + 1, step => (F64(step) / F64(divisions)).to_fixed(3))
+  }
+}
+
+test "values are right to the last of 999 decimals" with scenarios {
+  expect deflections("- --divisions 1 --decimals 999")[1][2] == "0.{"3".repeat(999)}"  // PL³ / 3EI
+  expect run("- --decimals 1000", cantilever) is CommandResult { exit_code: 2, stdout: "", .. }
 }
 
 fn refused(exit_code: u8, message: Str) -> CommandResult {

@@ -28,6 +28,14 @@ test "anything else isn't a number" {
   expect Ratio.parse(text) is none
 }
 
+test "a number can have 5,000 digits and an exponent of 999 either way, and no more" {
+  longest = "0.{"0".repeat(4998)}1"
+  expect Ratio.parse(longest)?.to_fixed(4999) == longest
+  expect Ratio.parse("{longest}1") is none
+  expect Ratio.parse("1e-999")?.to_fixed(999) == "0.{"0".repeat(998)}1"
+  expect Ratio.parse("1e-1000") is none
+}
+
 test "printing rounds to the nearest" {
   expect Ratio(2, 3).to_fixed(3) == "0.667"
   expect Ratio(-1, 80).to_fixed(3) == "-0.013"
