@@ -9,9 +9,12 @@ pub data Problem { beam: Beam, combinations: Combinations }
 pub data Mistake { line: Int?, message: Text }
 
 // Fails with a Mistake, or with an Instability if the file is sound but the beam isn't.
-pub fn parse(text: Str) -> Problem {
+pub fn parse(file: [u8]) -> Problem {
+  // Editors break a line at a lone CR too. If this didn't, a comment would hide the line after one.
+  lines = (file.strip_prefix("\u{feff}") else file).replace("\r\n", "\n").replace("\r", "\n")
   var draft = Draft {}
-  for index, line in text.trim_prefix("\u{feff}").lines() {
+  for index, bytes in lines.split('\n').list() {
+    line = bytes.utf8() else fail Mistake { line: index + 1, message: "this isn't UTF-8 text" }
     (content, _comment) = line.cut('#')
     draft.add_line(content.words().list()) catch e {
       fail Mistake { line: index + 1, message: e.message }

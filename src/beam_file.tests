@@ -106,6 +106,22 @@ test "supports and spans have to take turns" {
   expect_mistake("support free", "", none, "needs a support after it")
 }
 
+test "a comment doesn't hide the next line, however lines end" {
+  ending = each("\n", "\r\n", "\r")
+  expect parse(sample.replace("span\n", "span{ending}")).beam.spans[0].dead.size == 1
+  expect parse(sample.replace("uniform 12", "oops").replace("\n", ending)) fails Mistake {
+    line: some(4),
+    ..,
+  }
+}
+
+test "a byte that isn't UTF-8 is reported with its line, even in a comment" {
+  expect parse(sample.bytes.replace("main", [0xe9])) fails Mistake {
+    line: some(3),
+    message: "this isn't UTF-8 text",
+  }
+}
+
 test "a file needs a span and a combination" {
   expect_mistake(sample, "", none, "no spans")
   expect_mistake("combination", "#", none, "no combinations")

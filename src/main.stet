@@ -55,8 +55,7 @@ fn main() -> u8 {
     return complain(:unreadable, "{e}")
   }
 
-  text = bytes.utf8() else return complain(:bad_beam, "the file isn't UTF-8 text")
-  problem = beam_file.parse(text) catch e {
+  problem = beam_file.parse(bytes) catch e {
     return complain(:bad_beam, match e {
       Mistake { line: some(line), message } => "line {line}: {message}"
       Mistake { line: none, message } => message

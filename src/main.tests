@@ -207,6 +207,6 @@ test "a damaged file is analyzed or refused, and never crashes" (position: u16, 
   var bytes = copy two_spans.bytes
   index = Int(position) % bytes.size
   if byte is some(new_byte) { bytes[index] = new_byte } else { bytes.truncate(index) }
-  problem = beam_file.parse(bytes.utf8_lossy()) catch _ { return }
+  problem = beam_file.parse(bytes) catch _ { return }
   expect analyze(problem.beam, problem.combinations, 2).spans.size == problem.beam.spans.size
 }

@@ -48,7 +48,7 @@ has err 'pivot freely about support 1'
 
 printf 'support \377\n' > binary.beam
 run 1 "$PROGRAM" binary.beam
-has err "isn't UTF-8"
+has err "line 1: this isn't UTF-8"
 
 printf 'support fixed\nspan 4 EI 1\nsupport free\ncombination D dead 1\n' > small.beam
 if [ -w /dev/full ]; then
