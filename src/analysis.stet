@@ -271,6 +271,8 @@ fn Reaction.result(self, beam: Beam, combinations: Combinations) -> SupportResul
   claim result.index == @support
   claim result.is_true_of(beam, combinations) by {
     envelope_is_true(result.force, @force, beam, combinations, :support_force(@support))
+
+    // The same goes for a fixed support's moment.
     if (result.moment, @moment) is (some(envelope), some(moment)) {
       envelope_is_true(envelope, moment, beam, combinations, :support_moment(@support))
     }

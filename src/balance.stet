@@ -23,6 +23,7 @@ pub fn Balance.of_loads(beam: Beam) -> Balance {
   var balance = Balance { force: Effect.zero(), moment: Effect.zero() }
   positions = beam.support_positions()
   for index, span in beam.spans {
+    // The balance holds the loads of the spans before this one.
     invariant every loading: Loading {
       balance.under(loading) == net_of_loads(beam, loading, index)
     }

@@ -43,9 +43,6 @@ pub fn Beam.support_positions(self) -> List<Ratio> {
   var positions: List<Ratio> = [Ratio(0)]
   for index, span in @spans {
     invariant positions.size == index + 1
-    invariant every support, position in positions {
-      position.value() == position_of(self, support)
-    }
 
     positions.push(positions[index].plus(span.length))
   }

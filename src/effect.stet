@@ -30,9 +30,7 @@ pub spec fn Effect.under(self, loading: Loading) -> Rational {
 }
 
 pub fn Effect.zero() -> Effect {
-  claim every loading: Loading { result.under(loading) == whole(0) } by {
-    rational.zero_and_one(loading.dead)
-  }
+  claim every loading: Loading { result.under(loading) == whole(0) }
 
   Effect.of_dead(Ratio(0))
 }
@@ -181,22 +179,13 @@ fn blend(
   claim result.size == max((old own).size, other.size)
   claim is_blend(result, old own, own_scale.value(), other, other_scale.value(), result.size)
 
-  spec before = own
   var parts = own
   if own_scale != Integer.from_int(1) {
     for edit part in parts { part = part.mul(own_scale) }
   }
 
   parts.grow_to(other.size, Integer.from_int(0))
-  prove every i in 0..parts.size { parts[i].value() == part_at(before, i) * own_scale.value() }
-  spec scaled = parts
   for span, part in other {
-    invariant parts.size == scaled.size
-    invariant every i in span..parts.size { parts[i].value() == scaled[i].value() }
-    invariant every i in 0..span {
-      parts[i].value() == scaled[i].value() + other[i].value() * other_scale.value()
-    }
-
     if not part.is_zero() { parts[span] = parts[span].add(part.mul(other_scale)) }
   }
 

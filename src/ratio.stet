@@ -57,16 +57,11 @@ proof fn school_rules(x: Ratio, y: Ratio) {
   rational.multiply_fractions(a, b, c, d)
   rational.compare_fractions(a, b, c, d)
   rational.equal_fractions(a, b, c, d)
-  if c != 0 {
-    rational.invert_fraction(c, d)
-    rational.multiply_fractions(a, b, d, c)
-  }
+  if c != 0 { rational.invert_fraction(c, d) }
 }
 
 pub fn Ratio.sign(self) -> Int {
-  claim (result == 0) == (@value() == whole(0)) by {
-    rational.equal_fractions(@numerator.value(), @denominator.value(), 0, 1)
-  }
+  claim (result == 0) == (@value() == whole(0))
 
   claim (result > 0) == whole(0).is_below(@value()) by {
     rational.compare_fractions(0, 1, @numerator.value(), @denominator.value())

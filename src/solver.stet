@@ -74,7 +74,6 @@ pub proof fn answer_is_a_solution(beam: Beam, loading: Loading) {
     meets_support(beam, support, left_of(beam, loading, starts, support), right_of(starts, support))
   } by {
     answer_meets_supports(beam, loading, support)
-    answer_at_support(beam, loading, support)
   }
 }
 

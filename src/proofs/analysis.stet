@@ -58,7 +58,6 @@ proof fn reaction_counts(reaction: Reaction, beam: Beam, before: Balance, after:
   prove every loading: Loading {
     after.under(loading) == net_with_supports(beam, loading, answer(beam, loading), support + 1)
   } by {
-    unfold net_with_supports(beam, loading, answer(beam, loading), support + 1)
     unfold true_value(beam, loading, :support_force(support))
     unfold true_value(beam, loading, :support_moment(support))
   }

@@ -21,18 +21,7 @@ proof fn sum_of_enough(parts: [Integer], loaded: [Bool], count: Int) {
   decreases count
   claim sum_of_first(parts, loaded, count) == loaded_sum(parts, loaded)
 
-  if count > parts.size {
-    sum_of_enough(parts, loaded, count - 1)
-  } else {
-    sum_of_some(parts, loaded, count)
-  }
-}
-
-proof fn sum_of_some(parts: [Integer], loaded: [Bool], count: Int) {
-  require 0 <= count <= parts.size
-  claim sum_of_first(parts, loaded, count)
-    == range_list(0, count)
-      .sum(i => if i < loaded.size and loaded[i] { parts[i].value() } else { 0 })
+  if count > parts.size { sum_of_enough(parts, loaded, count - 1) }
 }
 
 // Whether each of the first `count` parts of `sum` is that of `left` × p plus that of `right` × q.
@@ -134,7 +123,6 @@ proof fn common_factor_cancels(reduced: Effect, effect: Effect, common: Int, loa
   (count, loaded) = (effect.live.size, loading.loaded)
   sums_blend(effect.live, reduced.live, common, [], 0, count, loaded)
   sum_of_enough(effect.live, loaded, count)
-  sum_of_enough(reduced.live, loaded, count)
   (small, large) = (reduced.denominator.value(), effect.denominator.value())
   rational.equal_fractions(reduced.dead.value(), small, effect.dead.value(), large)
   rational.equal_fractions(
@@ -148,9 +136,6 @@ proof fn common_factor_cancels(reduced: Effect, effect: Effect, common: Int, loa
 proof fn zero_term(denominator: Int, multiplier: Rational) {
   require denominator > 0
   claim fraction(0, denominator).times(multiplier) == whole(0)
-
-  rational.equal_fractions(0, denominator, 0, 1)
-  rational.zero_and_one(multiplier)
 }
 
 proof fn sum_of_last(parts: [Integer], loaded: [Bool]) {

@@ -26,8 +26,6 @@ proof fn lowest_terms_agree(a: Int, b: Int, c: Int, d: Int) {
   decreases b
   claim lowest_terms(a, b) == lowest_terms(c, d)
 
-  unfold lowest_terms(a, b)
-  unfold lowest_terms(c, d)
   if a.floor_mod(b) != 0 { lowest_terms_agree(b, a.floor_mod(b), d, c.floor_mod(d)) }
 }
 
@@ -45,31 +43,15 @@ proof fn equal_by_parts(x: Rational, y: Rational) {
   lowest_terms_agree(x.top, x.bottom, y.top, y.bottom)
 }
 
-proof fn cancel(a: Int, b: Int, factor: Int) {
-  require factor != 0, a * factor == b * factor
-  claim a == b
-}
-
 pub proof fn equal_fractions(a: Int, b: Int, c: Int, d: Int) {
   require b != 0, d != 0
   claim (fraction(a, b) == fraction(c, d)) == (a * d == c * b)
 
   (x, y) = (fraction(a, b), fraction(c, d))
-  prove x.top * y.bottom * (b * d) == a * d * (x.bottom * y.bottom)
-  prove y.top * x.bottom * (b * d) == c * b * (x.bottom * y.bottom)
-  if a * d == c * b {
-    cancel(x.top * y.bottom, y.top * x.bottom, b * d)
-    equal_by_parts(x, y)
-  }
-
-  if x == y { cancel(a * d, c * b, x.bottom * y.bottom) }
+  if a * d == c * b { equal_by_parts(x, y) }
 }
 
-proof fn is_fraction(x: Rational) {
-  claim x == fraction(x.top, x.bottom)
-
-  equal_by_parts(x, fraction(x.top, x.bottom))
-}
+proof fn is_fraction(x: Rational) { claim x == fraction(x.top, x.bottom) }
 
 pub proof fn add_fractions(a: Int, b: Int, c: Int, d: Int) {
   require b != 0, d != 0
@@ -98,15 +80,6 @@ pub proof fn invert_fraction(a: Int, b: Int) {
 pub proof fn compare_fractions(a: Int, b: Int, c: Int, d: Int) {
   require b > 0, d > 0
   claim fraction(a, b).is_below(fraction(c, d)) == (a * d < c * b)
-
-  (x, y) = (fraction(a, b), fraction(c, d))
-  prove (x.top * y.bottom - y.top * x.bottom) * (b * d) == (a * d - c * b) * (x.bottom * y.bottom)
-  same_sign(x.top * y.bottom - y.top * x.bottom, b * d, a * d - c * b, x.bottom * y.bottom)
-}
-
-proof fn same_sign(a: Int, p: Int, b: Int, q: Int) {
-  require p > 0, q > 0, a * p == b * q
-  claim (a < 0) == (b < 0)
 }
 
 pub proof fn commutes(x: Rational, y: Rational) {
@@ -120,8 +93,6 @@ pub proof fn zero_and_one(x: Rational) {
 
   (a, b) = (x.top, x.bottom)
   is_fraction(x)
-  commutes(x, whole(0))
-  commutes(x, whole(1))
   add_fractions(a, b, 0, 1)
   multiply_fractions(a, b, 0, 1)
   multiply_fractions(a, b, 1, 1)
@@ -137,7 +108,6 @@ pub proof fn inverse_cancels(x: Rational) {
 
   (a, b) = (x.top, x.bottom)
   is_fraction(x)
-  equal_fractions(a, b, 0, 1)
   multiply_fractions(b, a, a, b)
   equal_fractions(b * a, a * b, 1, 1)
 }
@@ -147,7 +117,6 @@ pub proof fn sums_regroup(x: Rational, y: Rational, z: Rational) {
 
   (a, b, c, d, e, f) = (x.top, x.bottom, y.top, y.bottom, z.top, z.bottom)
   is_fraction(x)
-  is_fraction(z)
   add_fractions(a * d + c * b, b * d, e, f)
   add_fractions(a, b, c * f + e * d, d * f)
 }
@@ -157,7 +126,6 @@ pub proof fn products_regroup(x: Rational, y: Rational, z: Rational) {
 
   (a, b, c, d, e, f) = (x.top, x.bottom, y.top, y.bottom, z.top, z.bottom)
   is_fraction(x)
-  is_fraction(z)
   multiply_fractions(a * c, b * d, e, f)
   multiply_fractions(a, b, c * e, d * f)
 }
@@ -180,11 +148,8 @@ pub proof fn distributes(x: Rational, y: Rational, z: Rational) {
 pub proof fn sums_interchange(w: Rational, x: Rational, y: Rational, z: Rational) {
   claim w.plus(x).plus(y.plus(z)) == w.plus(y).plus(x.plus(z))
 
-  sums_regroup(w, x, y.plus(z))
   sums_regroup(x, y, z)
-  commutes(x, y)
   sums_regroup(y, x, z)
-  sums_regroup(w, y, x.plus(z))
 }
 
 // These three say that sums and multiples are linear in `t`.
@@ -202,7 +167,6 @@ pub proof fn linear_multiple(a: Rational, h: Rational, factor: Rational, t: Rati
   distributes(a, h.times(t), factor)
   products_regroup(h, t, factor)
   products_regroup(h, factor, t)
-  commutes(t, factor)
 }
 
 pub proof fn linear_terms(
@@ -223,7 +187,6 @@ pub proof fn linear_terms(
 pub proof fn difference_undoes_sum(x: Rational, y: Rational) {
   claim x.plus(y).minus(x) == y
 
-  commutes(x, y)
   sums_regroup(y, x, x.negated())
   zero_and_one(x)
   zero_and_one(y)
@@ -233,7 +196,6 @@ pub proof fn line_has_root(offset: Rational, rate: Rational) {
   require rate != whole(0)
   claim offset.plus(rate.times(offset.times(whole(-1).over(rate)))) == whole(0)
 
-  commutes(rate, offset.times(whole(-1).over(rate)))
   products_regroup(offset, whole(-1).over(rate), rate)
   products_regroup(whole(-1), rate.inverse(), rate)
   inverse_cancels(rate)
@@ -247,9 +209,7 @@ pub proof fn line_has_one_root(offset: Rational, rate: Rational, root: Rational)
 
   difference_undoes_sum(offset, rate.times(root))
   zero_and_one(offset.negated())
-  prove rate.times(root) == offset.negated()
   products_regroup(offset, whole(-1), rate.inverse())
-  commutes(rate.times(root), rate.inverse())
   products_regroup(rate.inverse(), rate, root)
   inverse_cancels(rate)
   zero_and_one(root)

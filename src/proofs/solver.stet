@@ -76,9 +76,6 @@ proof fn miss_is_linear(
     == miss_of(beam, loading, stretch, span, trial)
       .plus(miss_of(beam, unloaded(), stretch, span, change).times(t))
 
-  unfold miss_of(beam, loading, stretch, span, trial.plus(change, t))
-  unfold miss_of(beam, loading, stretch, span, trial)
-  unfold miss_of(beam, unloaded(), stretch, span, change)
   if stretch == :run { aim_is_linear(beam, loading, :bay, span, trial, change, t) }
   start = if stretch == :run { aimed(beam, loading, :bay, span, trial) } else { trial }
   moved = if stretch == :run { aimed(beam, unloaded(), :bay, span, change) } else { change }
@@ -160,7 +157,6 @@ proof fn miss_of_trial(
   unknown_is_a_change(known, unknown, t)
   trial = with_value(known, unknown, whole(0))
   miss_is_linear(beam, loading, stretch, span, trial, unit_change(beam, stretch, span), t)
-  unfold rate_of(beam, stretch, span)
 }
 
 // The code finds the rate from the dead load's two misses.
@@ -188,7 +184,6 @@ proof fn shot_lands(beam: Beam, loading: Loading, stretch: Stretch, span: Size, 
   claim miss_of(beam, loading, stretch, span, aimed(beam, loading, stretch, span, known))
     == whole(0)
 
-  unfold aimed(beam, loading, stretch, span, known)
   trial = with_value(known, stretch.unknown(beam, span), whole(0))
   (from_zero, rate) = (miss_of(beam, loading, stretch, span, trial), rate_of(beam, stretch, span))
   miss_of_trial(beam, loading, stretch, span, known, from_zero.times(whole(-1).over(rate)))
@@ -220,23 +215,18 @@ proof fn stays_on_course(beam: Beam, loading: Loading, support: Size) {
   claim is_on_course(beam, loading, :run, support, state)
   claim is_on_course(beam, loading, :bay, support, state)
 
-  unfold arriving(beam, loading, support)
   if support > 0 {
     span = support - 1
     stays_on_course(beam, loading, span)
     before = arriving(beam, loading, span)
     turned = aimed(beam, loading, :run, span, before)
-    start = aimed(beam, loading, :bay, span, turned)
-    unfold aimed(beam, loading, :run, span, before)
-    unfold aimed(beam, loading, :bay, span, turned)
     prove is_solvable_at(beam, span)
     if Stretch.run.is_boundary(beam, span) { shot_lands(beam, loading, :run, span, before) }
     if Stretch.bay.is_boundary(beam, span) { shot_lands(beam, loading, :bay, span, turned) }
+
+    // So neither stretch will miss, whether it was aimed here or further left.
     prove miss_of(beam, loading, :run, span, turned) == whole(0)
-    prove miss_of(beam, loading, :bay, span, start) == whole(0)
-    prove start == leaving(beam, loading, span)
-    unfold miss_of(beam, loading, :run, span, turned)
-    unfold miss_of(beam, loading, :bay, span, start)
+    prove miss_of(beam, loading, :bay, span, aimed(beam, loading, :bay, span, turned)) == whole(0)
   }
 }
 
@@ -248,9 +238,4 @@ proof fn answer_meets_supports(beam: Beam, loading: Loading, support: Size) {
   claim meets_support(beam, support, left, right)
 
   stays_on_course(beam, loading, support)
-  unfold arriving(beam, loading, support)
-  unfold leaving(beam, loading, support)
-  unfold aimed(beam, loading, :run, support, left)
-  unfold aimed(beam, loading, :bay, support, aimed(beam, loading, :run, support, left))
-  cases beam.supports[support]
 }

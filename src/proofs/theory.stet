@@ -27,7 +27,6 @@ proof fn load_is_constant(a: Rational, h: Rational, load: Rational, t: Rational)
 
   rational.linear_sum(a, h, load.negated(), whole(0), t)
   rational.zero_and_one(t)
-  rational.zero_and_one(whole(-1))
   rational.zero_and_one(load.negated())
 }
 

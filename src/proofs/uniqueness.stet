@@ -28,7 +28,6 @@ proof fn one_shot_lands(
   require miss_of(beam, loading, stretch, span, target) == whole(0)
   claim aimed(beam, loading, stretch, span, known) == target
 
-  unfold aimed(beam, loading, stretch, span, known)
   if stretch.is_boundary(beam, span) {
     unknown = stretch.unknown(beam, span)
     prove with_value(known, unknown, target.get(unknown)) == target
@@ -44,8 +43,6 @@ proof fn solution_hits_bays(beam: Beam, loading: Loading, starts: [State], span:
   claim miss_of(beam, loading, :bay, span, starts[span]) == whole(0)
 
   next = span + 1
-  prove meets_support(beam, next, left_of(beam, loading, starts, next), right_of(starts, next))
-  unfold miss_of(beam, loading, :bay, span, starts[span])
   if not Stretch.bay.is_boundary(beam, next) { solution_hits_bays(beam, loading, starts, next) }
 }
 
@@ -62,14 +59,10 @@ proof fn solution_hits_runs(
   claim aimed(beam, loading, :bay, span, known) == starts[span]
   claim miss_of(beam, loading, :run, span, known) == whole(0)
 
-  prove is_solvable_at(beam, span)
-
   solution_hits_bays(beam, loading, starts, span)
   one_shot_lands(beam, loading, :bay, span, known, starts[span])
   next = span + 1
   end = left_of(beam, loading, starts, next)
-  prove meets_support(beam, next, end, right_of(starts, next))
-  unfold miss_of(beam, loading, :run, span, known)
   if not Stretch.run.is_boundary(beam, next) {
     solution_hits_runs(beam, loading, starts, next, end)
   }
@@ -83,14 +76,9 @@ proof fn solution_is_found(beam: Beam, loading: Loading, starts: [State], span: 
 
   if span > 0 { solution_is_found(beam, loading, starts, span - 1) }
   left = left_of(beam, loading, starts, span)
-  prove left == arriving(beam, loading, span) by { unfold arriving(beam, loading, span) }
-  prove meets_support(beam, span, left, right_of(starts, span))
   prove is_solvable_at(beam, span)
   unknown = Stretch.run.unknown(beam, span)
   turned = with_value(left, unknown, starts[span].get(unknown))
-  prove leads_to(beam, :run, span, left, turned)
-    and leads_to(beam, :bay, span, turned, starts[span])
   solution_hits_runs(beam, loading, starts, span, turned)
   one_shot_lands(beam, loading, :run, span, left, turned)
-  unfold leaving(beam, loading, span)
 }
