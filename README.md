@@ -49,19 +49,35 @@ There's no limit on spans, but time grows with the cube of their number. With no
 100 take a quarter of a second, 400 take 9 seconds, and 700 take 50 seconds and 340 MB.
 
 ## How far to trust it
-**Proved**
-- Given what the dead load and each span's live load contribute at a point, no combination and no
-  arrangement goes outside that point's envelope, and the named ones give exactly its values. This
-  holds for any number of spans. Working out those contributions is only tested.
+**Proved,** for any number of spans, of the exact results before they're rounded and printed
+- Under any combination and any arrangement of live load, the results come from a solution of beam
+  theory that obeys the supports, and there's no other such solution. It has no deflection at a pin,
+  a roller or a fixed support, no slope at a fixed one, no jump in slope or deflection at a joint,
+  and no force or moment where a support can't supply one.
+- No combination and no arrangement goes outside an envelope, and the named ones give exactly its
+  values. That covers shear, moment and deflection at each reported point, and the force at every
+  support that isn't free, with its moment if it's fixed.
+- Each point's x, the unfactored support forces and the total loads are right.
 - Supports that are accepted leave the beam no way to drop or pivot, and supports that are rejected
   really allow the movement that's named. No beam is analyzed unless its supports were accepted.
 
+These proofs start from the beam as it was read, and end at the results that the report is given
+(the claims on `Analysis`, in src/analysis.stet). "Beam theory" means the formulas of Macaulay's
+method in src/theory.stet, which are stated there and not derived. The proofs rely on Stet's
+library of big integers, and say nothing about a run that stops without results.
+
 **Checked on every run**
-- The support forces and moments balance the dead load and each span's live load, exactly. If they
-  didn't, the program would stop without printing results.
+- The support forces and moments balance the loads exactly, under every combination and arrangement.
+  If they didn't, the program would stop without printing results. It's proved that the results have
+  passed this check, with every load and every support counted (src/statics.stet).
+- The solver stops too if it can't find an unknown.
 
 **Only tested**
-- The beam theory. On generated beams of up to five spans, every envelope is compared with a
-  separate stiffness model that solves each pattern by itself. Beams of 61 and 401 spans are
-  compared with the known results for an endless beam.
-- The fraction arithmetic, reading the file, choosing the points and the peaks, and printing.
+- That the formulas are the right ones, and that a stable beam never stops at those two checks. On
+  generated beams of up to five spans, every envelope is compared with a separate stiffness model
+  that solves each pattern by itself. Beams of 61 and 401 spans are compared with the known results
+  for an endless beam.
+- Choosing the points and the peaks, rounding and printing. Every row of the printed report is
+  compared with that model, on generated beams of up to five spans and on ones of 24 unequal spans.
+- Which combination or point is named in a tie, and that a span with no effect isn't listed.
+- Reading the file and the options, and the messages for mistakes and unstable beams.

@@ -40,11 +40,11 @@ pub type Analysis {
   // Under any loading, `answer` is the one solution of beam theory that the supports allow.
   claim every loading: Loading { is_only_solution(@beam, loading, answer(@beam, loading)) }
 
-  // Every span has results, and their positions and envelopes are those of that solution.
+  // Each span's positions and envelopes are those of that solution.
   claim @spans.size == @beam.spans.size
   claim every span, results in @spans { are_true_of_span(results, @beam, @combinations, span) }
 
-  // So has every support that isn't free, in order.
+  // So are each support's. All that aren't free are listed, in order.
   claim @supports.map(result => Int(result.index)) == real_supports(@beam, @beam.supports.size)
   claim every result in @supports { result.is_true_of(@beam, @combinations) }
 
