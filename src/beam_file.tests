@@ -115,6 +115,10 @@ test "a comment doesn't hide the next line, however lines end" {
   }
 }
 
+test "nor does it hide a load after a line separator, which a word processor may leave" {
+  expect_mistake("main span\n", "main span\u{2028}", 3, "U+2028")
+}
+
 test "a byte that isn't UTF-8 is reported with its line, even in a comment" {
   expect parse(sample.bytes.replace("main", [0xe9])) fails Mistake {
     line: some(3),
