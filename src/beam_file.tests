@@ -119,6 +119,41 @@ test "nor does it hide a load after a line separator, which a word processor may
   expect_mistake("main span\n", "main span\u{2028}", 3, "U+2028")
 }
 
+// All of Unicode's mandatory breaks, and the three separators that some programs also break at.
+const line_breaks: List<Text> = [
+  "\n",
+  "\r",
+  "\r\n",
+  "\u{b}",
+  "\u{c}",
+  "\u{85}",
+  "\u{2028}",
+  "\u{2029}",
+  "\u{1c}",
+  "\u{1d}",
+  "\u{1e}",
+]
+
+test "whatever an editor shows as a new line is either read as one or refused" {
+  line_end = each("", " # a note") + each(line_breaks)
+  lines = sample.lines()
+  for at in 1..lines.size {
+    problem = parse(
+      lines[..at].join("\n") + line_end + lines[at..].join("\n")
+    ) catch Mistake(found) {
+      expect found.line == at
+      continue
+    }
+
+    expect problem == parse(sample)
+  }
+}
+
+test "a comment's text changes nothing, in any script" (text: Text) {
+  comment = text.char_list().filter(char => not char.is_unsafe_to_print()).map(char => "{char}")
+  expect parse(sample.replace("main", "\t\u{200f}{comment.join("")}")) == parse(sample)
+}
+
 test "a byte that isn't UTF-8 is reported with its line, even in a comment" {
   expect parse(sample.bytes.replace("main", [0xe9])) fails Mistake {
     line: some(3),
