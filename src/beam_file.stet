@@ -1,4 +1,5 @@
 // Reads the file that describes a beam, from its left end to its right. README.md gives the layout.
+import unicode
 import ./beam { Beam, Combination, Combinations, Load, Positive, Span }
 import ./ratio { Ratio }
 import ./supports { Support }
@@ -14,11 +15,7 @@ pub fn parse(file: [u8]) -> Problem {
   lines = (file.strip_prefix("\u{feff}") else file).replace("\r\n", "\n").replace("\r", "\n")
   var draft = Draft {}
   for index, bytes in lines.split('\n').list() {
-    line = bytes.utf8() else fail Mistake { line: index + 1, message: "this isn't UTF-8 text" }
-    (content, _comment) = line.cut('#')
-    draft.add_line(content.words().list()) catch e {
-      fail Mistake { line: index + 1, message: e.message }
-    }
+    draft.add_line(words_of(bytes)) catch e { fail Mistake { line: index + 1, message: e.message } }
   }
 
   Draft { spans, supports, combinations } = take draft
@@ -35,6 +32,23 @@ pub fn parse(file: [u8]) -> Problem {
 }
 
 fn mistake(message: Str) -> Mistake { Mistake { line: none, message } }
+
+// Returns the words before any comment.
+fn words_of(bytes: [u8]) -> List<Str> {
+  line = bytes.utf8() else fail mistake("this isn't UTF-8 text")
+  if line.char_list().first_where(char => is_ambiguous(char)) is some(char) {
+    code = Int(char).hex(4).upper_ascii()
+    fail mistake("U+{code} is a control character. Replace it with a space or a plain line break")
+  }
+
+  (content, _comment) = line.cut('#')
+  content.words().list()
+}
+
+// Editors differ on whether these end a line, so what follows one may or may not be a comment.
+fn is_ambiguous(char: Char) -> Bool {
+  char != '\t' and unicode.category(char) is :control | :line_separator | :paragraph_separator
+}
 
 type Draft {
   spans: List<Span> = [],
