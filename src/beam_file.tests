@@ -154,6 +154,13 @@ test "a comment's text changes nothing, in any script" (text: Text) {
   expect parse(sample.replace("main", "\t\u{200f}{comment.join("")}")) == parse(sample)
 }
 
+test "a no-break space, or any other, parts two words as a plain one does" {
+  space = each("\t", "\u{a0}", "\u{2009}", "\u{202f}", "\u{3000}")
+  expect parse(sample.replace("ULS dead 1.35", "ULS{space}dead{space}1.35")) == parse(sample)
+  expect parse(sample.replace(" ", space)) == parse(sample)
+  expect_mistake("4.2e4", "42{space}000", 3, "span LENGTH EI STIFFNESS")
+}
+
 test "a byte that isn't UTF-8 is reported with its line, even in a comment" {
   expect parse(sample.bytes.replace("main", [0xe9])) fails Mistake {
     line: some(3),
