@@ -36,6 +36,7 @@
 - Only the first mistake in a file is reported.
 - A file is UTF-8, comments included. A line ends at LF, CR LF or a lone CR. Any other control
   character but a tab is a mistake, and so are Unicode's line and paragraph separators.
+- Any kind of space parts two words, even a no-break one.
 - A number has at most 5,000 digits, and an exponent from -999 to 999.
 - Printed values are rounded to the nearest, with ties away from zero, so the printed support forces
   may not add up to the total in the last digit.

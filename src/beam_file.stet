@@ -42,7 +42,7 @@ fn words_of(bytes: [u8]) -> List<Str> {
   }
 
   (content, _comment) = line.cut('#')
-  content.words().list()
+  unicode.words(content)
 }
 
 // Editors differ on whether these end a line, so what follows one may or may not be a comment.
