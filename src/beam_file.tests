@@ -73,6 +73,10 @@ test "so is a distance past the span's end, a backward range or a name that's us
   expect_mistake("combination L", "combination ULS", 14, "already a combination named `ULS`")
 }
 
+test "so is a name that differs from another only by a mark that isn't printed" {
+  expect_mistake("backward", "ULS\u{200e}", 12, "already a combination named")
+}
+
 // Returns the line of the mistake that's found when one line of the sample has these words.
 fn line_of_mistake(index: Int, words: [Str]) -> Int? {
   var lines = sample.lines().map(line => "{line}")
