@@ -77,6 +77,27 @@ test "so is a name that differs from another only by a mark that isn't printed" 
   expect_mistake("backward", "ULS\u{200e}", 12, "already a combination named")
 }
 
+fn accepts_names(names: [Str]) -> Bool {
+  lines = names.map(name => "\ncombination {name} dead 1")
+  _ = parse(sample + lines.join("")) catch _ { return false }
+  true
+}
+
+test "nothing invisible makes a name, or makes two names differ" {
+  for code in 0..0xe1000 {
+    char = Char.of(u32(code)) else continue
+    if not unicode.is_default_ignorable(char) or unicode.category(char) == :unassigned { continue }
+    expect not accepts_names(["{char}"])
+    expect not accepts_names(["A1", "A{char}1"]) and not accepts_names(["{char}A1", "A1"])
+    expect accepts_names(["A{char}1", "A{char}2"])
+  }
+}
+
+test "accents and case make names differ, but the way that an accent was typed doesn't" {
+  expect accepts_names(["ete", "\u{e9}t\u{e9}", "Ete"])
+  expect not accepts_names(["\u{e9}t\u{e9}", "e\u{301}te\u{301}"])
+}
+
 // Returns the line of the mistake that's found when one line of the sample has these words.
 fn line_of_mistake(index: Int, words: [Str]) -> Int? {
   var lines = sample.lines().map(line => "{line}")
