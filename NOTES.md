@@ -32,7 +32,8 @@
 - A point load at the very end of a span comes and goes with that span. The shear in a span's first
   and last rows is taken just inside it, so it leaves out a load that goes straight into the support.
 - Loads and multipliers may be negative or zero. The beam's own weight isn't added.
-- A file needs at least one combination. Each has a different name, which is one word.
+- A file needs at least one combination. Each has a different name, which is one word. Case
+  and accents make two names differ, but invisible characters don't.
 - Only the first mistake in a file is reported.
 - A file is UTF-8, comments included. A line ends at LF, CR LF or a lone CR. Any other control
   character but a tab is a mistake, and so are Unicode's line and paragraph separators.

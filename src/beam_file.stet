@@ -18,7 +18,7 @@ pub fn parse(file: [u8]) -> Problem {
     draft.add_line(words_of(bytes)) catch e { fail Mistake { line: index + 1, message: e.message } }
   }
 
-  Draft { spans, supports, combinations } = take draft
+  Draft { spans, supports, combinations, .. } = take draft
   if spans.is_empty() { fail mistake("there are no spans") }
   if supports.size != spans.size + 1 {
     fail mistake("the last span needs a support after it, which is `support free` for an overhang")
@@ -54,6 +54,7 @@ type Draft {
   spans: List<Span> = [],
   supports: List<Support> = [],
   combinations: List<Combination> = [],
+  visible_names: Set<Text> = Set(),
 }
 
 fn Draft.add_line(edit self, words: [Str]) {
@@ -125,11 +126,23 @@ fn Draft.add_combination(edit self, words: [Str]) {
     else => fail mistake("expected `combination NAME dead MULTIPLIER live MULTIPLIER`")
   }
 
-  if @combinations.any(other => other.name == combination.name) {
+  name = visible_form(combination.name)
+  if name.is_empty() { fail mistake("a combination's name can't be invisible") }
+  if not @visible_names.add(name) {
     fail mistake("there's already a combination named `{combination.name}`")
   }
 
   @combinations.push(combination)
+}
+
+// What a reader of the report sees of a name.
+fn visible_form(name: Str) -> Text {
+  var visible = ""
+  for char in name.chars {
+    if not unicode.is_default_ignorable(char) { visible.push_char(char) }
+  }
+
+  unicode.nfc(visible)
 }
 
 fn number(word: Str) -> Ratio {
