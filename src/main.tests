@@ -2,7 +2,7 @@
 import server/scenarios { CommandResult, run_command }
 import ./expected { Expected, Mesh, Multipliers }
 import ./model { ShortSketch, Sketch, SketchLoad, SketchSpan, long_sketch }
-import ./printed { read_tables }
+import ./printed { read_number, read_tables }
 
 // With w = 10 kN/m and L = 4 m on two equal spans, the textbook's values for each span's load are
 // -wL²/16 = -10 over the middle support, and 7wL/16, 10wL/16 and -wL/16 at the three supports.
@@ -157,6 +157,11 @@ test "a span has ten divisions, unless the command says otherwise" with scenario
     expect deflections(arguments).map(row => row[1])
       == List.filled_by(divisions + 1, step => (F64(step) / F64(divisions)).to_fixed(3))
   }
+}
+
+test "rounding the values to whole numbers doesn't move their points" with scenarios {
+  expect deflections("- --divisions 4 --decimals 0").map(row => read_number(row[1]))
+    == [0.0, 0.25, 0.5, 0.75, 1.0]
 }
 
 test "values are right to the last of 999 decimals" with scenarios {
