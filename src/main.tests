@@ -164,6 +164,30 @@ test "rounding the values to whole numbers doesn't move their points" with scena
     == [0.0, 0.25, 0.5, 0.75, 1.0]
 }
 
+// Returns every x in a report: those of the peaks, and then those of its last three tables.
+fn positions(report: Str) -> List<F64> {
+  tables = read_tables(report)
+  cells = tables[1].rows.map(row => row[5])
+    + tables.last_items(3).flat_map(along => along.rows.map(row => row[1]))
+  cells.map(cell => read_number(cell.trim_suffix("L").trim_suffix("R")))
+}
+
+type FewDivisions = Int where 1 <= it <= 12
+
+// The report with 9 decimals is the one that's compared with the model.
+test "every x is right to the millimeter, however few decimals are asked for" (
+  seed: u64,
+  divisions: FewDivisions,
+) with scenarios {
+  file = long_sketch(3, seed).file() + "combination all dead 1 live 1"
+  exact = positions(run("- --divisions {divisions} --decimals 9", file).stdout)
+  for decimals in 0..=3 {
+    printed = positions(run("- --divisions {divisions} --decimals {decimals}", file).stdout)
+    expect printed.size == exact.size
+    for row, x in printed { expect (x - exact[row]).abs() <= 0.0005 + 1e-9 }
+  }
+}
+
 test "values are right to the last of 999 decimals" with scenarios {
   expect deflections("- --divisions 1 --decimals 999")[1][2] == "0.{"3".repeat(999)}"  // PL³ / 3EI
   expect run("- --decimals 1000", cantilever) is CommandResult { exit_code: 2, stdout: "", .. }
