@@ -43,6 +43,7 @@ x is from the beam's left end.
 - The points are the ends of 10 equal divisions of each span, and wherever a load acts, starts or
   stops. A true peak can lie between two of them, so raise `--divisions` to close in on it.
 - A point load inside a span has two rows, marked L and R, for just left and just right of it.
+- `--decimals` rounds the values. Each x and multiplier keeps at least three decimals.
 - `2-5` means spans 2 to 5, and `1,3,..,99` means every other span from 1 to 99.
 
 There's no limit on spans, but time grows with the cube of their number. With no two spans alike,

@@ -25,7 +25,7 @@ import ./supports { Instability }
 data Options {
   file: cli.FileOrDash,
   divisions: Divisions = 10,  // report at the ends of N equal parts of each span
-  decimals: Decimals = 3,     // print N digits after the point
+  decimals: Decimals = 3,     // print forces, moments and deflections to N decimals
 }
 
 Options is cli.Cli { file as "FILE" }

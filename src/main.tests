@@ -37,13 +37,13 @@ test "the whole report on two equal spans" with scenarios {
     light  0.500  0.000
 
     Peaks among the points listed below
-                              value  span  x (m)  combination  loaded spans
-    Shear (kN)       highest   75.0     2   4.0   full         1,2
-    Shear (kN)       lowest   -75.0     1   4.0   full         1,2
-    Moment (kNm)     highest   40.0     1   2.0   full         1
-    Moment (kNm)     lowest   -60.0     1   4.0   full         1,2
-    Deflection (mm)  highest   60.0     1   2.0   full         1
-    Deflection (mm)  lowest    -6.7     1   2.0   full         2
+                              value  span   x (m)  combination  loaded spans
+    Shear (kN)       highest   75.0     2  4.000   full         1,2
+    Shear (kN)       lowest   -75.0     1  4.000   full         1,2
+    Moment (kNm)     highest   40.0     1  2.000   full         1
+    Moment (kNm)     lowest   -60.0     1  4.000   full         1,2
+    Deflection (mm)  highest   60.0     1  2.000   full         1
+    Deflection (mm)  lowest    -6.7     1  2.000   full         2
 
     Support forces (kN), positive upward
     support  type    highest  combination  loaded spans  lowest  combination  loaded spans
@@ -60,31 +60,31 @@ test "the whole report on two equal spans" with scenarios {
     Before rounding, forces and moments balance exactly under every arrangement of live load.
 
     Shear (kN), positive where the forces to the left push up
-    span  x (m)  highest  combination  loaded spans  lowest  combination  loaded spans
-       1   0.0      50.0  full         1                7.5  light        none
-       1   2.0      -2.5  light        none           -15.0  full         1,2
-       1   4.0     -12.5  light        none           -75.0  full         1,2
-       2   4.0      75.0  full         1,2             12.5  light        none
-       2   6.0      15.0  full         1,2              2.5  light        none
-       2   8.0      -7.5  light        none           -50.0  full         2
+    span   x (m)  highest  combination  loaded spans  lowest  combination  loaded spans
+       1  0.000      50.0  full         1                7.5  light        none
+       1  2.000      -2.5  light        none           -15.0  full         1,2
+       1  4.000     -12.5  light        none           -75.0  full         1,2
+       2  4.000      75.0  full         1,2             12.5  light        none
+       2  6.000      15.0  full         1,2              2.5  light        none
+       2  8.000      -7.5  light        none           -50.0  full         2
 
     Moment (kNm), positive where the beam sags
-    span  x (m)  highest  combination  loaded spans  lowest  combination  loaded spans
-       1   0.0       0.0  full         none             0.0  full         none
-       1   2.0      40.0  full         1                0.0  full         2
-       1   4.0     -10.0  light        none           -60.0  full         1,2
-       2   4.0     -10.0  light        none           -60.0  full         1,2
-       2   6.0      40.0  full         2                0.0  full         1
-       2   8.0       0.0  full         none             0.0  full         none
+    span   x (m)  highest  combination  loaded spans  lowest  combination  loaded spans
+       1  0.000       0.0  full         none             0.0  full         none
+       1  2.000      40.0  full         1                0.0  full         2
+       1  4.000     -10.0  light        none           -60.0  full         1,2
+       2  4.000     -10.0  light        none           -60.0  full         1,2
+       2  6.000      40.0  full         2                0.0  full         1
+       2  8.000       0.0  full         none             0.0  full         none
 
     Deflection (mm), positive where the beam moves down
-    span  x (m)  highest  combination  loaded spans  lowest  combination  loaded spans
-       1   0.0       0.0  full         none             0.0  full         none
-       1   2.0      60.0  full         1               -6.7  full         2
-       1   4.0       0.0  full         none             0.0  full         none
-       2   4.0       0.0  full         none             0.0  full         none
-       2   6.0      60.0  full         2               -6.7  full         1
-       2   8.0       0.0  full         none             0.0  full         none
+    span   x (m)  highest  combination  loaded spans  lowest  combination  loaded spans
+       1  0.000       0.0  full         none             0.0  full         none
+       1  2.000      60.0  full         1               -6.7  full         2
+       1  4.000       0.0  full         none             0.0  full         none
+       2  4.000       0.0  full         none             0.0  full         none
+       2  6.000      60.0  full         2               -6.7  full         1
+       2  8.000       0.0  full         none             0.0  full         none
 
     """
   expect run("two.beam --divisions 2 --decimals 1", "") == CommandResult { stdout: expected }

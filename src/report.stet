@@ -37,14 +37,9 @@ pub fn Report.text(self) -> Text {
 
 // Shows what the file's combinations were taken to mean, as a multiplier that's left out is 0.
 fn Report.multipliers(self) -> Text {
-  places = max(@decimals, 3)
   var rows: List<List<Text>> = [["name", "dead", "live"]]
   for combination in @analysis.combinations {
-    rows.push([
-      combination.name,
-      combination.dead.to_fixed(places),
-      combination.live.to_fixed(places),
-    ])
+    rows.push([combination.name, @label(combination.dead), @label(combination.live)])
   }
 
   titled("Combinations", rows, [:left, :right, :right])
@@ -170,9 +165,13 @@ fn Report.position(self, result: PointResult) -> Text {
     "R"
   }
 
-  "{@number(result.position)}{mark}"
+  "{@label(result.position)}{mark}"
 }
 
 fn Report.number(self, value: Ratio, scale: Int = 1) -> Text {
   Ratio { ..value, numerator: value.numerator.mul_int(scale) }.to_fixed(@decimals)
 }
+
+// For multipliers and positions. They say which case a value is for, so they keep three decimals
+// even when the values have fewer.
+fn Report.label(self, number: Ratio) -> Text { number.to_fixed(max(@decimals, 3)) }
