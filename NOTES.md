@@ -1,11 +1,24 @@
 # Notes
 
 ## Open questions
+- **Should the peaks be the beam's true peaks?** The spec asks for envelopes "at points along the
+  beam", so the peaks are the worst among those points, and can be too low. On a 10 m simple span
+  with 100 kN/m from 4 to 5 m, the peak moment is given as 225.0 kNm, and is really 235.1. The
+  alternatives are more divisions by default, or a search between the points.
+- **Should a span that changes EI take its live load as a whole?** It's written as two spans with a
+  `free` support between them, and they take live load independently. That can only widen an
+  envelope: 10 kN/m on 8 m gives no shear at midspan as one span, and ±10 kN as two. The alternative
+  is to pattern by the lengths between real supports.
+- **Should the report warn of uplift?** Supports can pull down, and only a minus sign shows it. If
+  the real one can't, the results don't apply.
 - **Which combinations should govern deflection?** Codes check deflection under service loads
   only, but the spec doesn't tell one kind of combination from another. So every combination in the
   file counts for every quantity. For service deflections, run a file with just those combinations.
+  examples/floor.beam sags 17.5 mm under its ULS combination, and 12.2 mm under unfactored loads.
 - **Is dead load ever patterned?** The spec calls it permanent, so a combination's dead multiplier
-  applies to all spans at once. Some codes vary it from span to span, and this program doesn't.
+  applies to all spans at once. Some codes vary it from span to span, and this program doesn't. That can
+  hide uplift. With 10 kN/m on a 4 m span and a 3.8 m overhang, the far support carries at least
+  1.8 kN under multipliers of 0.9 and 1.1, but pulls down with 1.9 kN if only the overhang has 1.1.
 - **Is there more than one kind of live load?** The spec names just dead and live. All the live
   loads on one span come and go together, under one multiplier.
 

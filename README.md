@@ -14,7 +14,8 @@ can't be read, and 3 if the output was lost. Give `-` as the file to read standa
 
 ## The file
 Describe the beam from left to right, with a support at each end of every span. Units are kN and m,
-and EI is in kN·m². Loads are positive downward. Indentation is optional.
+and EI is in kN·m². Loads are positive downward. Indentation is optional, and `#` starts a
+comment.
 
     support fixed                       # pin, roller, fixed or free
     span 6 EI 42000
@@ -41,13 +42,17 @@ x is from the beam's left end.
        1   0.000    15.693  relief       2              -83.633  ULS          1,3
 
 - The points are the ends of 10 equal divisions of each span, and wherever a load acts, starts or
-  stops. A true peak can lie between two of them, so raise `--divisions` to close in on it.
+  stops. **A true peak can lie between two of them.** In trials on beams of up to three spans, the
+  reported peak moment was up to 6% too low, and the peak deflection up to 7%. With
+  `--divisions 100`, both were within 0.2%.
 - A point load inside a span has two rows, marked L and R, for just left and just right of it.
 - `--decimals` rounds the values. Each x and multiplier keeps at least three decimals.
 - `2-5` means spans 2 to 5, and `1,3,..,99` means every other span from 1 to 99.
 
 There's no limit on spans, but time grows with the cube of their number. With no two spans alike,
-100 take a quarter of a second, 400 take 9 seconds, and 700 take 50 seconds and 340 MB.
+100 take a quarter of a second, 400 take 9 seconds, and 700 take 50 seconds and 340 MB. Lengths
+and stiffnesses of 17 digits, as a script may write them, take about five times as long. Time also
+grows with the square of the loads on one span: 1,000 take 4 seconds, and 3,000 take 26.
 
 ## How far to trust it
 **Proved,** for any number of spans, of the exact results before they're rounded and printed
@@ -57,7 +62,8 @@ There's no limit on spans, but time grows with the cube of their number. With no
   and no force or moment where a support can't supply one.
 - No combination and no arrangement goes outside an envelope, and the named ones give exactly its
   values. That covers shear, moment and deflection at each reported point, and the force at every
-  support that isn't free, with its moment if it's fixed.
+  support that isn't free, with its moment if it's fixed. It says nothing of the beam between those
+  points.
 - Each point's x, the unfactored support forces and the total loads are right.
 - Supports that are accepted leave the beam no way to drop or pivot, and supports that are rejected
   really allow the movement that's named. No beam is analyzed unless its supports were accepted.
