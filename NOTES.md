@@ -16,9 +16,10 @@
   file counts for every quantity. For service deflections, run a file with just those combinations.
   examples/floor.beam sags 17.5 mm under its ULS combination, and 12.2 mm under unfactored loads.
 - **Is dead load ever patterned?** The spec calls it permanent, so a combination's dead multiplier
-  applies to all spans at once. Some codes vary it from span to span, and this program doesn't. That can
-  hide uplift. With 10 kN/m on a 4 m span and a 3.8 m overhang, the far support carries at least
-  1.8 kN under multipliers of 0.9 and 1.1, but pulls down with 1.9 kN if only the overhang has 1.1.
+  applies to all spans at once. Some codes vary it from span to span, and this program doesn't.
+  That can hide uplift. With 10 kN/m on a 4 m span and a 3.8 m overhang, the far support carries at
+  least 1.8 kN under multipliers of 0.9 and 1.1. With 0.9 on the span and 1.1 on the overhang, it
+  has to pull down with 1.9 kN.
 - **Is there more than one kind of live load?** The spec names just dead and live. All the live
   loads on one span come and go together, under one multiplier.
 
