@@ -5,23 +5,6 @@
   beam", so the peaks are the worst among those points, and can be too low. On a 10 m simple span
   with 100 kN/m from 4 to 5 m, the peak moment is given as 225.0 kNm, and is really 235.1. The
   alternatives are more divisions by default, or a search between the points.
-- **Should a span that changes EI take its live load as a whole?** It's written as two spans with a
-  `free` support between them, and they take live load independently. That can only widen an
-  envelope: 10 kN/m on 8 m gives no shear at midspan as one span, and ±10 kN as two. The alternative
-  is to pattern by the lengths between real supports.
-- **Should the report warn of uplift?** Supports can pull down, and only a minus sign shows it. If
-  the real one can't, the results don't apply.
-- **Which combinations should govern deflection?** Codes check deflection under service loads
-  only, but the spec doesn't tell one kind of combination from another. So every combination in the
-  file counts for every quantity. For service deflections, run a file with just those combinations.
-  examples/floor.beam sags 17.5 mm under its ULS combination, and 12.2 mm under unfactored loads.
-- **Is dead load ever patterned?** The spec calls it permanent, so a combination's dead multiplier
-  applies to all spans at once. Some codes vary it from span to span, and this program doesn't.
-  That can hide uplift. With 10 kN/m on a 4 m span and a 3.8 m overhang, the far support carries at
-  least 1.8 kN under multipliers of 0.9 and 1.1. With 0.9 on the span and 1.1 on the overhang, it
-  has to pull down with 1.9 kN.
-- **Is there more than one kind of live load?** The spec names just dead and live. All the live
-  loads on one span come and go together, under one multiplier.
 
 ## Rules that must always hold
 1. No combination and no arrangement of live load gives a value outside the envelope, at any
@@ -32,6 +15,8 @@
 4. The support forces balance the loads, in force and in moment, under every arrangement.
 5. Shear, moment and deflection are those of linear elastic beam theory.
 6. A mistake in the file is never guessed at or skipped. I'm told where it is, and get no results.
+7. A support is named in the uplift line exactly when some combination and arrangement needs it to
+   pull down.
 
 ## Other rules
 - When combinations tie, the first in the file is named. When points tie for a peak, the leftmost is.
@@ -39,10 +24,17 @@
   printed digits show. A span whose load changes nothing isn't listed.
 - A pin and a roller act alike. No load acts along the beam, so one that's on rollers alone is stable.
 - A beam that can pivot is rejected even if its loads happen to be even about the pivot.
-- Supports are rigid and can pull down, so a negative support force means uplift.
+- Supports are rigid and can pull down. The uplift line goes by the force before rounding, so it can
+  name a support whose lowest force is printed as 0.000. A force of exactly zero isn't uplift.
 - A `free` support between two spans is a rigid joint, not a hinge. It's the way to change EI between
-  real supports. The spans on its two sides take live load independently, and it counts when
-  supports are numbered.
+  real supports, and it counts when supports are numbered.
+- A span that's split by a `free` support takes live load in independent parts. That can only widen
+  an envelope: 10 kN/m on 8 m gives no shear at midspan as one span, and ±10 kN as two.
+- Dead load is permanent, and is never patterned: a combination's dead multiplier applies to all
+  spans at once.
+- Every combination counts for every quantity. For service deflections, run a file with just those
+  combinations.
+- There's one kind of live load. All of it on one span comes and goes together, under one multiplier.
 - A point load at the very end of a span comes and goes with that span. The shear in a span's first
   and last rows is taken just inside it, so it leaves out a load that goes straight into the support.
 - Loads and multipliers may be negative or zero. The beam's own weight isn't added.

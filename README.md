@@ -32,6 +32,11 @@ comment.
 A span can have any number of loads of either type. Its live loads are all present or all absent.
 The beam needs one fixed support, or two that are pins or rollers.
 
+Dead load is permanent, and is never patterned: its multiplier applies to all spans at once. **That
+can hide uplift behind an overhang,** under a code that varies it from span to span. With 10 kN/m on
+a 4 m span and a 3.8 m overhang, the far support carries at least 1.8 kN under multipliers of 0.9
+and 1.1. With 0.9 on the span and 1.1 on the overhang, it would have to pull down with 1.9 kN.
+
 ## The report
 It has the peaks, the support forces and their balance, and a table each for shear, moment and
 deflection. Each table's title gives its unit and sign. Spans and supports are numbered from 1, and
