@@ -52,6 +52,8 @@ x is from the beam's left end.
   `--divisions 100`, both were within 0.2%.
 - A point load inside a span has two rows, marked L and R, for just left and just right of it.
 - `--decimals` rounds the values. Each x and multiplier keeps at least three decimals.
+- If a support's lowest force is below zero, a line under the support forces names it. A beam that
+  only rests on that support would lift off, and then the results don't apply.
 - `2-5` means spans 2 to 5, and `1,3,..,99` means every other span from 1 to 99.
 
 There's no limit on spans, but time grows with the cube of their number. With no two spans alike,
@@ -69,6 +71,8 @@ grows with the square of the loads on one span: 1,000 take 4 seconds, and 3,000 
   values. That covers shear, moment and deflection at each reported point, and the force at every
   support that isn't free, with its moment if it's fixed. It says nothing of the beam between those
   points.
+- A support is picked for the uplift line exactly when some combination and arrangement needs it to
+  pull down. Writing that line is only tested.
 - Each point's x, the unfactored support forces and the total loads are right.
 - Supports that are accepted leave the beam no way to drop or pivot, and supports that are rejected
   really allow the movement that's named. No beam is analyzed unless its supports were accepted.

@@ -8,7 +8,7 @@ import ./envelope { Envelope, Extreme }
 import ./loading { Loading, all_live_alone, dead_alone, loading_of }
 import ./points { Divisions, Point, points_of }
 import ./ratio { Ratio }
-import ./rational { Rational }
+import ./rational { Rational, whole }
 import ./section { Place, Quantity, Section, cross_span, value_at }
 import ./solver { answer, arriving, leaving }
 import ./statics { is_balanced, net_of_loads, net_with_supports }
@@ -173,6 +173,37 @@ pub fn analyze(beam: Beam, combinations: Combinations, divisions: Divisions) -> 
   if not balance.is_exact() { panic("the support forces don't balance the loads") }
   proof has_one_solution(beam)
   Analysis { beam, combinations, spans, supports, total_load }
+}
+
+pub spec fn ever_pulls_down(beam: Beam, combinations: [Combination], support: Int) -> Bool {
+  opaque
+  any combination in combinations {
+    any loaded: [Bool] {
+      true_value(beam, loading_of(combination, loaded), :support_force(support)).is_below(whole(0))
+    }
+  }
+}
+
+// Says for each support, free ones included, whether it has to hold the beam down.
+pub fn Analysis.uplift(self) -> List<Bool> {
+  claim result.size == @beam.supports.size
+  claim every support, is_named in result {
+    is_named
+      == (@beam.supports[support] != :free and ever_pulls_down(@beam, @combinations, support))
+  }
+
+  List.filled_by(@beam.supports.size, index => {
+    @supports.any(support => support.index == index and @pulls_down(support))
+  })
+}
+
+fn Analysis.pulls_down(self, support: SupportResult) -> Bool {
+  proved require support.is_true_of(@beam, @combinations)
+  claim result == ever_pulls_down(@beam, @combinations, support.index) by {
+    lowest_decides_uplift(support.force, @beam, @combinations, support.index)
+  }
+
+  support.force.lowest.value.sign() < 0
 }
 
 // `origin` is the position of the span's left end, and `start` is the section there.

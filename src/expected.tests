@@ -101,9 +101,14 @@ fn Expected.real_supports(self) -> List<Int> {
 
 fn Expected.check_support_forces(self, forces: Table) {
   expect forces.rows.size == @real_supports().size
+  expect forces.uplift.all(number => @real_supports().has(number - 1))
   for row, support in @real_supports() {
     expect forces.rows[row][..2] == ["{support + 1}", "{@sketch.supports()[support].name}"]
     @check_envelope(forces.rows[row][2..], solution => solution.forces[support])
+
+    // Floats can't tell a tiny force from none, so main.tests has exact cases of those.
+    lowest = read_number(forces.rows[row][5])
+    if lowest != 0.0 { expect forces.uplift.has(support + 1) == (lowest < 0.0) }
   }
 }
 

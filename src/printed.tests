@@ -1,12 +1,21 @@
 // Reads a printed report as README.md tells a person to. It shares no code with the program.
 
-// A table's rows, split into cells, without its title and its headings.
-pub data Table { title: Text, rows: List<List<Text>> }
+// A table's rows, split into cells, without its title and its headings. `uplift` has the numbers of
+// the supports in a warning under its last row.
+pub data Table { title: Text, rows: List<List<Text>>, uplift: List<Int> }
+
+const uplift_warning = "Uplift: these results apply only if these supports can pull down: "
 
 pub fn read_tables(report: Str) -> List<Table> {
   report.split_text("\n\n").map(block => {
     lines = block.lines()
-    Table { title: lines[0], rows: lines[2..].map(line => line.words().map(word => "{word}")) }
+    warning = lines[lines.size - 1].strip_prefix(uplift_warning)
+    rows = lines[2..lines.size - if warning is none { 0 } else { 1 }]
+    Table {
+      title: lines[0],
+      rows: rows.map(line => line.words().map(word => "{word}")),
+      uplift: read_spans(warning else "none"),
+    }
   })
 }
 

@@ -96,6 +96,13 @@ fn Report.support_forces(self) -> Text {
   }
 
   titled("Support forces (kN), positive upward", rows, [:right, :left] + envelope_alignments)
+    + @uplift_warning()
+}
+
+fn Report.uplift_warning(self) -> Text {
+  uplift = @analysis.uplift()
+  if not uplift.has(true) { return "" }
+  "Uplift: these results apply only if these supports can pull down: {span_list.describe(uplift)}\n"
 }
 
 fn Report.support_moments(self) -> Text {

@@ -85,3 +85,27 @@ proof fn has_one_solution(beam: Beam) {
     }
   }
 }
+
+proof fn lowest_decides_uplift(
+  force: Envelope,
+  beam: Beam,
+  combinations: [Combination],
+  support: Int,
+) {
+  spec lowest = force.lowest.value
+
+  require is_true_envelope(force, beam, combinations, :support_force(support))
+
+  claim ever_pulls_down(beam, combinations, support) == (lowest.numerator.value() < 0)
+
+  rational.compare_fractions(lowest.numerator.value(), lowest.denominator.value(), 0, 1)
+  unfold is_true_envelope(force, beam, combinations, :support_force(support))
+  unfold ever_pulls_down(beam, combinations, support)
+  prove every value: Rational {
+    if value.is_below(whole(0)) and force.contains(value) { lowest.value().is_below(whole(0)) }
+  } by {
+    unfold value.is_below(whole(0))
+    unfold value.is_below(lowest.value())
+    unfold lowest.value().is_below(whole(0))
+  }
+}
