@@ -1,6 +1,6 @@
 import ./beam_file
 import ./envelope { Extreme }
-import ./model { Cut, ShortSketch, Solution, is_close }
+import ./model { ShortSketch, Solution, Spot, is_close }
 
 type Tenths = Int where -10 <= it <= 16
 type Multipliers { dead: Tenths, live: Tenths }
@@ -35,11 +35,6 @@ fn expect_envelope(envelope: Envelope, trials: [List<Solution>], measure: fn(Sol
   }
 }
 
-fn Solution.cut(self, span: Int, span_length: Int, point: Point) -> Cut {
-  quarter = (point.offset.float() * 4.0 / F64(span_length)).to_int() else panic("it's on the mesh")
-  if point.side == :right { @starts[4 * span + quarter] } else { @ends[4 * span + quarter - 1] }
-}
-
 test "every envelope is what solving each pattern by itself gives" (
   sketch: ShortSketch,
   multipliers: [Multipliers; 2],
@@ -54,15 +49,19 @@ test "every envelope is what solving each pattern by itself gives" (
     }))
   }
 
-  analysis = analyze_file(file, 2)
+  analysis = analyze_file(file, 6)
   expect analysis.spans.size == sketch.spans.size
   for span, results in analysis.spans {
-    length = sketch.spans[span].length
     for result in results {
-      point = result.point
-      expect_envelope(result.shear, trials, trial => trial.cut(span, length, point).shear)
-      expect_envelope(result.moment, trials, trial => trial.cut(span, length, point).moment)
-      expect_envelope(result.deflection, trials, trial => trial.cut(span, length, point).deflection)
+      spot = Spot {
+        span,
+        offset: result.point.offset.float(),
+        is_right: result.point.side == :right,
+      }
+
+      expect_envelope(result.shear, trials, trial => sketch.cut(trial, spot).shear)
+      expect_envelope(result.moment, trials, trial => sketch.cut(trial, spot).moment)
+      expect_envelope(result.deflection, trials, trial => sketch.cut(trial, spot).deflection)
     }
   }
 

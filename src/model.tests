@@ -138,6 +138,30 @@ pub fn Sketch.solve(self, dead: F64, live: F64, pattern: Int) -> Solution? {
   solution
 }
 
+// A place on a span. At a node, `is_right` says which of the two elements it's in.
+pub data Spot { span: Int, offset: F64, is_right: Bool }
+
+// Between its nodes, an element is a simple span with a uniform load and a moment at each end.
+pub fn Sketch.cut(self, solution: Solution, spot: Spot) -> Cut {
+  span = @spans[spot.span]
+  (h, ei) = (F64(span.length) / 4.0, F64(span.stiffness) * 100.0)
+  nodes = spot.offset / h
+  quarter = (if spot.is_right { nodes.floor() } else { nodes.ceil() - 1.0 }).to_int(0, 3)
+    else panic("it's on the span")
+  (start, end) = (solution.starts[4 * spot.span + quarter], solution.ends[4 * spot.span + quarter])
+
+  u = nodes - F64(quarter)
+  v = 1.0 - u
+  load_moment = (start.shear - end.shear) * h
+  bending =
+    (start.moment * (1.0 + v) + end.moment * (1.0 + u)) / 6.0 + load_moment * (1.0 + u * v) / 24.0
+  Cut {
+    shear: v * start.shear + u * end.shear,
+    moment: v * start.moment + u * end.moment + u * v * load_moment / 2.0,
+    deflection: v * start.deflection + u * end.deflection + u * v * bending * h * h / ei,
+  }
+}
+
 fn dot(a: [F64], b: [F64]) -> F64 {
   var sum = 0.0
   for i, x in a { sum += x * b[i] }
@@ -176,9 +200,15 @@ pub fn is_close(a: F64, b: F64) -> Bool { (a - b).abs() <= 1e-5 + 1e-6 * b.abs()
 test "the model gives the textbook's answers for a propped cantilever" {
   load = SketchLoad { is_live: true, amount: 3, one_end: 0, other_end: 4 }
   span = SketchSpan { length: 8, stiffness: 1, loads: [load], end: :roller }
-  solution = Sketch { start: :fixed, spans: [span] }.solve(1.0, 1.0, 1) else panic("it's stable")
+  sketch = Sketch { start: :fixed, spans: [span] }
+  solution = sketch.solve(1.0, 1.0, 1) else panic("it's stable")
   expect is_close(solution.forces[1], 9.0)    // 3wL / 8
   expect is_close(solution.moments[0], 24.0)  // wL² / 8
   expect is_close(solution.starts[0].moment, -24.0)
   expect is_close(solution.starts[2].deflection, 0.64)  // wL⁴ / 192EI
+
+  peak = sketch.cut(solution, Spot { span: 0, offset: 5.0, is_right: false })
+  expect is_close(peak.shear, 0.0)
+  expect is_close(peak.moment, 13.5)         // 9wL² / 128
+  expect is_close(peak.deflection, 0.65625)  // wx²(L - x)(3L - 2x) / 48EI
 }
