@@ -102,6 +102,21 @@ test "a fixed support has a moment, and a point load has a row on each side" wit
   expect report.contains("   1  2.000R    0.000  L            none ")
 }
 
+test "a peak that lies between two divisions is found" with scenarios {
+  report = run(
+    "-",
+    """
+      support pin
+      span 10 EI 42000
+        dead uniform 100 from 4 to 5
+      support roller
+      combination C dead 1
+      """,
+  ).stdout
+  expect report.contains("Moment (kNm)     highest  235.125     1  4.550   C")
+  expect report.contains("Deflection (mm)  highest   48.720     1  4.852   C")
+}
+
 const uplift = "Uplift: these results apply only if these supports can pull down:"
 
 test "supports that have to pull down are named right under the support forces" with scenarios {
