@@ -1,10 +1,7 @@
 # Notes
 
 ## Open questions
-- **Should the peaks be the beam's true peaks?** The spec asks for envelopes "at points along the
-  beam", so the peaks are the worst among those points, and can be too low. On a 10 m simple span
-  with 100 kN/m from 4 to 5 m, the peak moment is given as 225.0 kNm, and is really 235.1. The
-  alternatives are more divisions by default, or a search between the points.
+None.
 
 ## Rules that must always hold
 1. No combination and no arrangement of live load gives a value outside the envelope, at any
@@ -17,9 +14,13 @@
 6. A mistake in the file is never guessed at or skipped. I'm told where it is, and get no results.
 7. A support is named in the uplift line exactly when some combination and arrangement needs it to
    pull down.
+8. No combination and no arrangement gives a shear, moment or deflection, at any whole millimeter
+   inside a span, beyond the worst in that span's rows.
 
 ## Other rules
 - When combinations tie, the first in the file is named. When points tie for a peak, the leftmost is.
+- A span's peaks are chosen by their exact values. So a peak can get a row that's printed with the
+  same values as its neighbor, or even the same x if that neighbor isn't at a whole millimeter.
 - A span is listed as loaded if its live load makes the value worse at all, even by less than the
   printed digits show. A span whose load changes nothing isn't listed.
 - A pin and a roller act alike. No load acts along the beam, so one that's on rollers alone is stable.

@@ -47,9 +47,11 @@ x is from the beam's left end.
        1   0.000    15.693  relief       2              -83.633  ULS          1,3
 
 - The points are the ends of 10 equal divisions of each span, and wherever a load acts, starts or
-  stops. **A true peak can lie between two of them.** In trials on beams of up to three spans, the
-  reported peak moment was up to 6% too low, and the peak deflection up to 7%. With
-  `--divisions 100`, both were within 0.2%.
+  stops.
+- Each span also has a point at its highest and its lowest moment, and the same for deflection.
+  These are the worst among the points above and every whole millimeter from the beam's left end, or
+  the leftmost in a tie. The worst shear is always at one of the points above. So whatever
+  `--divisions` is, no whole millimeter of a span is worse than the worst of its rows.
 - A point load inside a span has two rows, marked L and R, for just left and just right of it.
 - `--decimals` rounds the values. Each x and multiplier keeps at least three decimals.
 - If a support's lowest force is below zero, a line under the support forces names it. A beam that
@@ -69,8 +71,8 @@ grows with the square of the loads on one span: 1,000 take 4 seconds, and 3,000 
   and no force or moment where a support can't supply one.
 - No combination and no arrangement goes outside an envelope, and the named ones give exactly its
   values. That covers shear, moment and deflection at each reported point, and the force at every
-  support that isn't free, with its moment if it's fixed. It says nothing of the beam between those
-  points.
+  support that isn't free, with its moment if it's fixed. The peaks' rows are among those points.
+  What holds between the points is only tested.
 - A support is picked for the uplift line exactly when some combination and arrangement needs it to
   pull down. Writing that line is only tested.
 - Each point's x, the unfactored support forces and the total loads are right.
@@ -93,7 +95,10 @@ library of big integers, and say nothing about a run that stops without results.
   generated beams of up to five spans, every envelope is compared with a separate stiffness model
   that solves each pattern by itself. Beams of 61 and 401 spans are compared with the known results
   for an endless beam.
-- Choosing the points and the peaks, rounding and printing. Every row of the printed report is
+- That no whole millimeter of a span is worse than its rows, and that each peak is the leftmost. On
+  generated beams that are small enough, every millimeter is tried exactly. At full size, every
+  centimeter is tried with the stiffness model.
+- Choosing the other points and the Peaks table's rows, rounding and printing. Every row of the printed report is
   compared with that model, on generated beams of up to five spans and on ones of 24 unequal spans.
 - Which combination or point is named in a tie, and that a span with no effect isn't listed.
 - Reading the file and the options, and the messages for mistakes and unstable beams.

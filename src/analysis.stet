@@ -6,6 +6,7 @@ import ./beam { Beam, Combination, Combinations }
 import ./effect { Effect }
 import ./envelope { Envelope, Extreme }
 import ./loading { Loading, all_live_alone, dead_alone, loading_of }
+import ./peaks { missing_peaks }
 import ./points { Divisions, Point, points_of }
 import ./ratio { Ratio }
 import ./rational { Rational, whole }
@@ -159,8 +160,7 @@ pub fn analyze(beam: Beam, combinations: Combinations, divisions: Divisions) -> 
       supports.push(reaction.result(beam, combinations))
     }
 
-    points = points_of(beam.spans[span], divisions)
-    spans.push(span_results(beam, combinations, span, positions[span], start, points))
+    spans.push(span_rows(beam, combinations, span, positions[span], start, divisions))
     previous_end = cross_span(beam, span, start)
   }
 
@@ -206,7 +206,28 @@ fn Analysis.pulls_down(self, support: SupportResult) -> Bool {
   support.force.lowest.value.sign() < 0
 }
 
-// `origin` is the position of the span's left end, and `start` is the section there.
+// The results at a span's usual points and at its peaks, from left to right. `origin` is the
+// position of the span's left end, and `start` is the section there.
+fn span_rows(
+  beam: Beam,
+  combinations: Combinations,
+  span: Size,
+  origin: Ratio,
+  start: Section,
+  divisions: Divisions,
+) -> List<PointResult> {
+  proved require span < beam.spans.size, origin.value() == position_of(beam, span)
+  proved require is_leaving(start, beam, span)
+  claim are_true_of_span(result, beam, combinations, span)
+
+  usual = points_of(beam.spans[span], divisions)
+  var rows = span_results(beam, combinations, span, origin, start, usual)
+  peaks = missing_peaks(beam, combinations, span, origin, start, rows)
+  rows.append(span_results(beam, combinations, span, origin, start, peaks))
+  rows.sort_with((a, b) => a.point.offset.is_below(b.point.offset))
+  rows
+}
+
 fn span_results(
   beam: Beam,
   combinations: Combinations,

@@ -1,11 +1,11 @@
 // Checks every cell of a printed report against the stiffness model.
-import ./model { Cut, Sketch, Solution, is_close }
+import ./model { Cut, Sketch, Solution, Spot, is_close }
 import ./printed { Table, read_number, read_spans, read_tables }
 
 pub type Tenths = Int where -10 <= it <= 16
 pub data Multipliers { dead: Tenths, live: Tenths }
 
-// The model has a node at each quarter of a span, so those are the points that it can check.
+// A sketch's loads are at the quarters of its spans, and so are the ends of these divisions.
 pub table Mesh | divisions: Int {
   ends         | 1
   halves       | 2
@@ -60,9 +60,10 @@ pub fn Expected.check(self, report: Str) {
 
   @check_support_forces(forces)
   @check_balance(balance)
-  @check_along_beam(shear, cut => cut.shear)
-  @check_along_beam(moment, cut => cut.moment)
-  @check_along_beam(deflection, cut => cut.deflection, scale: 1000.0)
+  rows = @with_peaks(@usual_rows(), shear)
+  @check_along_beam(shear, rows, cut => cut.shear)
+  @check_along_beam(moment, rows, cut => cut.moment)
+  @check_along_beam(deflection, rows, cut => cut.deflection, scale: 1000.0)
 
   expect peaks.rows.size == 6
   for index, along in [shear, moment, deflection] {
@@ -71,25 +72,36 @@ pub fn Expected.check(self, report: Str) {
   }
 }
 
+// The highest that a measure can be once it's multiplied by `direction`, which is 1 or -1.
+fn Expected.furthest(self, measure: fn(Solution) -> F64, direction: F64) -> F64 {
+  dead = measure(@dead)
+  live = @live.map(solution => measure(solution))
+  var worst = -F64.infinity()
+  for pair in @combinations {
+    var furthest = direction * tenths(pair.dead) * dead
+    for part in live { furthest += max(direction * tenths(pair.live) * part, 0.0) }
+    worst = max(worst, furthest)
+  }
+
+  worst
+}
+
 // The cells are a value, a combination and the loaded spans, for the highest and then the lowest.
 fn Expected.check_envelope(self, cells: [Text], measure: fn(Solution) -> F64, scale: F64 = 1.0) {
   expect cells.size == 6
-  dead = measure(@dead)
-  live = @live.map(solution => measure(solution))
   for (at, direction) in [(0, 1.0), (3, -1.0)] {
     value = read_number(cells[at]) / scale
-    var worst = -F64.infinity(), named = F64.infinity()
+    var named = F64.infinity()
     for index, pair in @combinations {
-      var furthest = direction * tenths(pair.dead) * dead
-      for part in live { furthest += max(direction * tenths(pair.live) * part, 0.0) }
-      worst = max(worst, furthest)
       if cells[at + 1] == "c{index}" {
-        named = tenths(pair.dead) * dead
-        for span in read_spans(cells[at + 2]) { named += tenths(pair.live) * live[span - 1] }
+        named = tenths(pair.dead) * measure(@dead)
+        for span in read_spans(cells[at + 2]) {
+          named += tenths(pair.live) * measure(@live[span - 1])
+        }
       }
     }
 
-    expect is_close(direction * worst, value)
+    expect is_close(direction * @furthest(measure, direction), value)
     expect is_close(named, value)
   }
 }
@@ -149,44 +161,91 @@ fn check_unfactored(cells: [Text], label: Str, dead: F64, live: F64) {
   expect is_close(read_number(cells[2]), dead) and is_close(read_number(cells[3]), live)
 }
 
-// `element` is the model's element whose start or end the row describes.
-type Row { span: Int, x: Text, element: Int, is_start: Bool }
+// `x` is as it's printed.
+type Row { spot: Spot, x: Text }
 
-fn Expected.rows(self) -> List<Row> {
-  var rows = List<Row>(), left = 0
+fn Expected.left_end(self, span: Int) -> F64 {
+  F64(@sketch.spans[..span].sum(each => Int(each.length)))
+}
+
+fn Expected.usual_rows(self) -> List<Row> {
+  var rows = List<Row>()
   for span, sketched in @sketch.spans {
     for quarter in 0..=4 {
       loads = sketched.loads.filter(load => load.one_end == quarter or load.other_end == quarter)
       if loads.is_empty() and quarter * @mesh.divisions % 4 != 0 { continue }
 
-      x = (F64(left) + F64(quarter * sketched.length) / 4.0).to_fixed(9)
-      before = Row { span, x, element: 4 * span + quarter - 1, is_start: false }
-      after = Row { span, x, element: 4 * span + quarter, is_start: true }
+      offset = F64(quarter * sketched.length) / 4.0
+      x = (@left_end(span) + offset).to_fixed(9)
+      before = Row { spot: Spot { span, offset, is_right: false }, x }
+      after = Row { spot: Spot { span, offset, is_right: true }, x }
       if 0 < quarter < 4 and loads.any(load => load.one_end == load.other_end) {
         rows.extend([Row { ..before, x: "{x}L" }, Row { ..after, x: "{x}R" }])
       } else {
         rows.push(if quarter == 0 { after } else { before })
       }
     }
-
-    left += sketched.length
   }
 
   rows
 }
 
-fn Expected.check_along_beam(self, along: Table, measure: fn(Cut) -> F64, scale: F64 = 1.0) {
-  rows = @rows()
+// Adds the table's other rows: at most four a span, in order and at whole millimeters. Floats can't
+// tell which millimeter is the very worst, so analysis.tests checks that.
+fn Expected.with_peaks(self, usual: [Row], along: Table) -> List<Row> {
+  var rows = List<Row>(), next = 0, added = List.filled(@sketch.spans.size, 0)
+  for cells in along.rows {
+    if cells[1] == usual[next].x {
+      rows.push(usual[next])
+      next += 1
+      continue
+    }
+
+    span = usual[next].spot.span
+    offset = read_number(cells[1]) - @left_end(span)
+    expect cells[1].ends_with("000000")
+    expect rows[rows.size - 1].spot.offset < offset < usual[next].spot.offset
+    rows.push(Row { spot: Spot { span, offset, is_right: false }, x: cells[1] })
+    added[span] += 1
+  }
+
+  expect next == usual.size and added.all(count => count <= 4)
+  rows
+}
+
+fn Expected.check_along_beam(
+  self,
+  along: Table,
+  rows: [Row],
+  measure: fn(Cut) -> F64,
+  scale: F64 = 1.0,
+) {
   expect along.rows.size == rows.size
   for index, row in rows {
-    expect along.rows[index][..2] == ["{row.span + 1}", row.x]
+    expect along.rows[index][..2] == ["{row.spot.span + 1}", row.x]
     @check_envelope(
       along.rows[index][2..],
-      solution => measure(
-        if row.is_start { solution.starts[row.element] } else { solution.ends[row.element] }
-      ),
+      solution => measure(@sketch.cut(solution, row.spot)),
       scale,
     )
+  }
+
+  // Nothing between the rows is worse than the worst of them.
+  for span, sketched in @sketch.spans {
+    own = along.rows.filter(cells => cells[0] == "{span + 1}")
+    for (at, direction) in [(2, 1.0), (5, -1.0)] {
+      var printed = -F64.infinity(), worst = -F64.infinity()
+      for cells in own {
+        printed = max(printed, direction * read_number(cells[at]) / scale)
+      }
+
+      for centimeters in 1..100 * sketched.length {
+        spot = Spot { span, offset: F64(centimeters) / 100.0, is_right: false }
+        worst = max(worst, @furthest(solution => measure(@sketch.cut(solution, spot)), direction))
+      }
+
+      expect worst <= printed or is_close(worst, printed)
+    }
   }
 }
 

@@ -40,10 +40,10 @@ test "the whole report on two equal spans" with scenarios {
                               value  span   x (m)  combination  loaded spans
     Shear (kN)       highest   75.0     2  4.000   full         1,2
     Shear (kN)       lowest   -75.0     1  4.000   full         1,2
-    Moment (kNm)     highest   40.0     1  2.000   full         1
+    Moment (kNm)     highest   41.7     1  1.667   full         1
     Moment (kNm)     lowest   -60.0     1  4.000   full         1,2
-    Deflection (mm)  highest   60.0     1  2.000   full         1
-    Deflection (mm)  lowest    -6.7     1  2.000   full         2
+    Deflection (mm)  highest   60.5     1  1.836   full         1
+    Deflection (mm)  lowest   -11.3     1  3.000   full         2
 
     Support forces (kN), positive upward
     support  type    highest  combination  loaded spans  lowest  combination  loaded spans
@@ -62,28 +62,46 @@ test "the whole report on two equal spans" with scenarios {
     Shear (kN), positive where the forces to the left push up
     span   x (m)  highest  combination  loaded spans  lowest  combination  loaded spans
        1  0.000      50.0  full         1                7.5  light        none
+       1  1.667       0.0  full         1               -6.7  full         2
+       1  1.836      -1.7  light        none           -10.1  full         1,2
        1  2.000      -2.5  light        none           -15.0  full         1,2
+       1  3.000      -7.5  light        none           -45.0  full         1,2
        1  4.000     -12.5  light        none           -75.0  full         1,2
        2  4.000      75.0  full         1,2             12.5  light        none
+       2  5.000      45.0  full         1,2              7.5  light        none
        2  6.000      15.0  full         1,2              2.5  light        none
+       2  6.164      10.1  full         1,2              1.7  light        none
+       2  6.333       6.7  full         1                0.0  full         2
        2  8.000      -7.5  light        none           -50.0  full         2
 
     Moment (kNm), positive where the beam sags
     span   x (m)  highest  combination  loaded spans  lowest  combination  loaded spans
        1  0.000       0.0  full         none             0.0  full         none
+       1  1.667      41.7  full         1                2.8  full         2
+       1  1.836      41.2  full         1                1.5  full         2
        1  2.000      40.0  full         1                0.0  full         2
+       1  3.000      15.0  full         1              -15.0  full         2
        1  4.000     -10.0  light        none           -60.0  full         1,2
        2  4.000     -10.0  light        none           -60.0  full         1,2
+       2  5.000      15.0  full         2              -15.0  full         1
        2  6.000      40.0  full         2                0.0  full         1
+       2  6.164      41.2  full         2                1.5  full         1
+       2  6.333      41.7  full         2                2.8  full         1
        2  8.000       0.0  full         none             0.0  full         none
 
     Deflection (mm), positive where the beam moves down
     span   x (m)  highest  combination  loaded spans  lowest  combination  loaded spans
        1  0.000       0.0  full         none             0.0  full         none
+       1  1.667      60.0  full         1               -4.5  full         2
+       1  1.836      60.5  full         1               -5.6  full         2
        1  2.000      60.0  full         1               -6.7  full         2
+       1  3.000      36.3  full         1              -11.3  full         2
        1  4.000       0.0  full         none             0.0  full         none
        2  4.000       0.0  full         none             0.0  full         none
+       2  5.000      36.3  full         2              -11.3  full         1
        2  6.000      60.0  full         2               -6.7  full         1
+       2  6.164      60.5  full         2               -5.6  full         1
+       2  6.333      60.0  full         2               -4.5  full         1
        2  8.000       0.0  full         none             0.0  full         none
 
     """

@@ -16,6 +16,16 @@ pub fn Ratio.new(numerator: Int, denominator: Int = 1) -> Ratio {
 
 pub fn gcd(a: Integer, b: Integer) -> Integer { a.magnitude.gcd(b.magnitude).to_integer() }
 
+// The least common multiple of some numbers that are above zero.
+pub fn lcm(numbers: [Integer]) -> Integer {
+  var multiple = Integer.from_int(1)
+  for number in numbers {
+    multiple = multiple.mul(exact_quotient(number, gcd(multiple, number)))
+  }
+
+  multiple
+}
+
 // Divides by a number that's known to be a factor.
 pub fn exact_quotient(dividend: Integer, factor: Integer) -> Integer {
   claim result.value() * factor.value() == dividend.value()
@@ -118,6 +128,17 @@ pub fn Ratio.is_below(self, other: Ratio) -> Bool {
 pub fn Ratio.equals(self, other: Ratio) -> Bool {
   @numerator.mul(other.denominator) == other.numerator.mul(@denominator)
 }
+
+// Unlike `times`, this doesn't look for common factors, which is slow when the numbers are long.
+pub fn Ratio.scaled(self, factor: Integer) -> Ratio {
+  Ratio { ..self, numerator: @numerator.mul(factor) }
+}
+
+pub fn Ratio.floor(self) -> Integer {
+  @numerator.div_rem_floor(@denominator)?.quotient else panic("a denominator is never zero")
+}
+
+pub fn Ratio.ceiling(self) -> Integer { @negated().floor().neg() }
 
 fn power_of_ten(exponent: Size) -> Integer { Integer.from_int(10).pow(exponent) }
 

@@ -57,7 +57,7 @@ pub fn Stretch.summit(self, weightings: Weightings, floor: Integer) -> Summit? {
   }
 
   middle = @last.shr(1)
-  left = Stretch(@dead, @live, middle).summit(weightings, floor)
+  left = Stretch(copy @dead, @live, middle).summit(weightings, floor)
 
   // To win, the right half has to beat the left, and not just tie with it.
   origin = middle.add_int(1)

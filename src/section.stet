@@ -90,6 +90,46 @@ pub fn cross_span(beam: Beam, span: Size, start: Section) -> Section {
   }
 }
 
+// The moment and the deflection after t steps to the right of a place, as the coefficients of t^0
+// to t^4. They hold until the load changes.
+pub data Series { moment: [Effect; 5], deflection: [Effect; 5] }
+
+// Taylor's series, at a place where the load doesn't change.
+pub fn series_at(beam: Beam, start: Section, place: Place, step: Ratio) -> Series {
+  span = beam.spans[place.span]
+  moment = value_at(beam, start, place, :moment)
+  shear = value_at(beam, start, place, :shear)
+  load = Effect.of_live(place.span, intensity_at(span.live, place.offset))
+    .plus(Effect.of_dead(intensity_at(span.dead, place.offset)))
+
+  Series {
+    moment: [
+      moment,
+      shear.times(step),
+      load.times(power_term(step, 2).negated()),
+      Effect.zero(),
+      Effect.zero(),
+    ],
+    deflection: [
+      value_at(beam, start, place, :deflection),
+      value_at(beam, start, place, :slope).times(step),
+      moment.times(power_term(step, 2).over(span.stiffness).negated()),
+      shear.times(power_term(step, 3).over(span.stiffness).negated()),
+      load.times(power_term(step, 4).over(span.stiffness)),
+    ],
+  }
+}
+
+fn intensity_at(loads: [Load], offset: Ratio) -> Ratio {
+  var sum = Ratio(0)
+  for load in loads {
+    :uniform(intensity, from, to) = load else continue
+    if from.is_below(offset) and offset.is_below(to) { sum = sum.plus(intensity) }
+  }
+
+  sum
+}
+
 // The moment, integrated `times` times from the start of the span.
 fn moment_integral(beam: Beam, start: Section, place: Place, times: Size) -> Effect {
   claim every loading: Loading {
