@@ -135,6 +135,28 @@ test "a peak that lies between two divisions is found" with scenarios {
   expect report.contains("Deflection (mm)  highest   48.720     1  4.852   C")
 }
 
+const reports = embed "../test/reports/"
+
+fn report_file(name: Str) -> Text {
+  reports.first_where(file => file.0 == name)?.1.utf8() else panic("there's no such file")
+}
+
+test "the owner's examples give the owner's reports" with scenarios {
+  (name, arguments) = each(
+    ("partial_load", "-"),
+    ("propped", "- --divisions 1"),
+    ("floor", "- --divisions 2"),
+    ("uplift", "- --divisions 2 --decimals 1"),
+    ("tied_millimeters", "- --divisions 1 --decimals 6"),
+    ("zero_force", "- --divisions 1"),
+    ("off_the_millimeter", "- --divisions 1"),
+    ("thousand_kilometers", "- --divisions 1"),
+  )
+
+  expect run(arguments, report_file("{name}.beam"))
+    == CommandResult { stdout: report_file("{name}.txt") }
+}
+
 const uplift = "Uplift: these results apply only if these supports can pull down:"
 
 test "supports that have to pull down are named right under the support forces" with scenarios {
