@@ -41,6 +41,32 @@ awk 'BEGIN {
 run 0 "$PROGRAM" - < unequal.beam
 has out 'total load 1500.000 1500.000'
 
+# The peaks of 100 unequal spans take under a second. The limit leaves room for a busy machine.
+awk 'BEGIN {
+  print "support pin"
+  for (i = 1; i <= 100; i++) {
+    printf "span %d.%03d EI %d\n", 4 + i % 5, i * 377 % 1000, 20000 + i * 7919 % 70000
+    print "dead uniform 12\nlive uniform 8\nlive point 20 at 2.5\nsupport roller"
+  }
+  print "combination ULS dead 1.35 live 1.5\ncombination relief dead 1 live 1.5"
+}' > hundred.beam
+run 0 timeout 10 "$PROGRAM" hundred.beam
+
+# No search could walk along these spans. The overhang's highest moment is zero all the way, and the
+# first span's is wL²/8, at its middle.
+cat > long.beam <<END
+support pin
+span 2e30 EI 1e120
+live uniform 2
+support roller
+span 1e30 EI 1e120
+live uniform 2
+support free
+combination L live 1
+END
+run 0 timeout 10 "$PROGRAM" long.beam --divisions 1
+has out "$(printf 'Moment (kNm) highest 1%060d.000 1 1%030d.000 L 1' 0 0)"
+
 printf 'support pin\nspan 4 EI 1\nsupport free\ncombination D dead 1\n' > unstable.beam
 run 1 "$PROGRAM" unstable.beam
 has err 'pivot freely about support 1'
