@@ -97,7 +97,9 @@ library of big integers, and say nothing about a run that stops without results.
   for an endless beam.
 - That no whole millimeter of a span is worse than its rows, and that each peak is the leftmost. On
   generated beams that are small enough, every millimeter is tried exactly. At full size, every
-  centimeter is tried with the stiffness model.
+  centimeter is tried with the stiffness model. One part is proved: the search finds the leftmost
+  highest step of the polynomials that it's given (src/search.stet). Making those from the beam, and
+  choosing between the search's answers and the other points, are only tested.
 - Choosing the other points and the Peaks table's rows, rounding and printing. Every row of the printed report is
   compared with that model, on generated beams of up to five spans and on ones of 24 unequal spans.
 - Which combination or point is named in a tie, and that a span with no effect isn't listed.

@@ -1,10 +1,24 @@
 // Polynomials of degree four or less, with whole coefficients.
+part proofs/quartic
+
 import big { Integer }
 
 // `terms[n]` is the coefficient of t^n.
 pub data Quartic { terms: [Integer; 5] }
 
-pub fn Quartic.zero() -> Quartic { Quartic { terms: zeros() } }
+pub spec fn Quartic.at(self, t: Int) -> Int {
+  opaque
+  @term(0) + t * (@term(1) + t * (@term(2) + t * (@term(3) + t * @term(4))))
+}
+
+// For claims about every t. `every t: Int` would stop at 64 bits.
+pub spec data AnyStep { t: Int }
+
+pub fn Quartic.zero() -> Quartic {
+  claim every step: AnyStep { result.at(step.t) == 0 }
+
+  Quartic { terms: zeros() }
+}
 
 pub fn zeros() -> [Integer; 5] {
   zero = Integer.from_int(0)
@@ -12,6 +26,8 @@ pub fn zeros() -> [Integer; 5] {
 }
 
 pub fn Quartic.plus(self, other: Quartic) -> Quartic {
+  claim every step: AnyStep { result.at(step.t) == @at(step.t) + other.at(step.t) }
+
   [a, b, c, d, e] = @terms
   [f, g, h, i, j] = other.terms
   Quartic { terms: [a.add(f), b.add(g), c.add(h), d.add(i), e.add(j)] }
@@ -19,6 +35,8 @@ pub fn Quartic.plus(self, other: Quartic) -> Quartic {
 
 // The same curve, with t counted from `origin`. This is Horner's rule, applied four times.
 pub fn Quartic.starting_at(self, origin: Integer) -> Quartic {
+  claim every step: AnyStep { result.at(step.t) == @at(origin.value() + step.t) }
+
   var terms = copy @terms
   for done in 0..4 {
     for n in reverse done..4 { terms[n] = terms[n].add(terms[n + 1].mul(origin)) }
@@ -34,6 +52,8 @@ pub const control_scale = 12
 // last are its values at the ends, and each value between those is a weighted mean of all five, in
 // which the weights depend only on t.
 pub fn Quartic.controls(self, last: Integer) -> [Integer; 5] {
+  claim every n in 0..5 { result[n].value() == @control(last.value(), n) }
+
   squared = last.mul(last)
   a = @terms[0].mul_int(control_scale)
   b = @terms[1].mul(last.mul_int(3))
