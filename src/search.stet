@@ -104,10 +104,13 @@ pub fn Stretch.summit(self, weightings: Weightings, floor: Integer) -> Summit? {
   }
 
   ceilings = @ceilings(weightings)
+
+  // Each of the three ways to settle the stretch puts a limit on every step.
   proof ends_meet_ceilings(self, weightings)
   proof stays_under(self, weightings, control_scale * floor.value() - 1)
   proof stays_under(self, weightings, ceilings[0].value())
   proof stays_under(self, weightings, ceilings[4].value())
+
   scale = Integer.from_int(control_scale)
   scaled_floor = floor.mul(scale)
   if ceilings.all(ceiling => ceiling.compare(scaled_floor) < 0) { return none }
@@ -151,8 +154,6 @@ fn Stretch.starting_at(self, origin: Integer) -> Stretch {
   prove every t in origin.value()..=@last.value() {
     live_sum(live, 1, t - origin.value()) == live_sum(@live, 1, t)
       and live_sum(live, -1, t - origin.value()) == live_sum(@live, -1, t)
-  } by {
-    equal_parts_have_equal_sums(live, t - origin.value(), @live, t)
   }
 
   Stretch(@dead.starting_at(origin), live, @last.sub(origin))

@@ -101,11 +101,4 @@ proof fn lowest_decides_uplift(
   rational.compare_fractions(lowest.numerator.value(), lowest.denominator.value(), 0, 1)
   unfold is_true_envelope(force, beam, combinations, :support_force(support))
   unfold ever_pulls_down(beam, combinations, support)
-  prove every value: Rational {
-    if value.is_below(whole(0)) and force.contains(value) { lowest.value().is_below(whole(0)) }
-  } by {
-    unfold value.is_below(whole(0))
-    unfold value.is_below(lowest.value())
-    unfold lowest.value().is_below(whole(0))
-  }
 }

@@ -55,9 +55,7 @@ pub proof fn is_mean_of_controls(curve: Quartic, last: Int, t: Int) {
     curve.control(last, 4),
   )
 
-  if last == 0 {
-    ends_are_controls(curve, last)
-  } else {
+  if last > 0 {
     powers_are_means(last, t)
     means_add_up(curve, mean, last, t)
   }
@@ -78,16 +76,6 @@ proof fn powers_are_means(last: Int, t: Int) {
 
   claim mean.suits_powers(last, t)
 
-  u = last - t
-  prove mean.e == t * t * t * t
-  prove mean.d == 4 * t * t * t * u
-  prove mean.c == 6 * t * t * u * u
-  prove mean.b == 4 * t * u * u * u
-  prove mean.a == u * u * u * u
-  prove mean.total() == last * last * last * last
-  prove mean.of_five(0, 3, 6, 9, 12) == 12 * t * last * last * last
-  prove mean.of_five(0, 0, 2, 6, 12) == 12 * t * t * last * last
-  prove mean.of_five(0, 0, 0, 3, 12) == 12 * t * t * t * last
   same_products(
     mean.total(),
     mean.of_five(0, 3, 6, 9, 12),
@@ -116,18 +104,12 @@ proof fn means_add_up(curve: Quartic, mean: Mean, last: Int, t: Int) {
     curve.control(last, 4),
   )
 
-  (a, b, c) = (curve.term(0), curve.term(1) * last, curve.term(2) * last * last)
+  (b, c) = (curve.term(1) * last, curve.term(2) * last * last)
   (d, e) = (curve.term(3) * last * last * last, curve.term(4) * last * last * last * last)
-  prove curve.control(last, 0) == 12 * a
-  prove curve.control(last, 1) == 12 * a + 3 * b
-  prove curve.control(last, 2) == 12 * a + 6 * b + 2 * c
-  prove curve.control(last, 3) == 12 * a + 9 * b + 6 * c + 3 * d
-  prove curve.control(last, 4) == 12 * (a + b + c + d + e)
   prove mean.total() * 12 * t * curve.term(1) == mean.of_five(0, 3, 6, 9, 12) * b
   prove mean.total() * 12 * t * t * curve.term(2) == mean.of_five(0, 0, 2, 6, 12) * c
   prove mean.total() * 12 * t * t * t * curve.term(3) == mean.of_five(0, 0, 0, 3, 12) * d
   prove mean.total() * 12 * t * t * t * t * curve.term(4) == mean.of_five(0, 0, 0, 0, 12) * e
-  unfold curve.at(t)
 }
 
 pub proof fn ends_are_controls(curve: Quartic, last: Int) {

@@ -70,17 +70,6 @@ spec fn is_merged(
     and live_sum(parts, -1, t) == live_sum(crossing, -1, t) + lowering.at(t)
 }
 
-proof fn equal_parts_have_equal_sums(left: [Quartic], s: Int, right: [Quartic], t: Int) {
-  require left.size == right.size, every i in 0..left.size { left[i].at(s) == right[i].at(t) }
-  decreases left.size
-  claim live_sum(left, 1, s) == live_sum(right, 1, t),
-    live_sum(left, -1, s) == live_sum(right, -1, t)
-
-  if left.size > 0 {
-    equal_parts_have_equal_sums(left[..left.size - 1], s, right[..left.size - 1], t)
-  }
-}
-
 // The mean of a sum's five control values, at a step.
 spec fn mean_of_sums(parts: [Quartic], sign: Int, last: Int, mean: Mean) -> Int {
   mean.of_five(
@@ -182,10 +171,7 @@ proof fn height_is_bounded(stretch: Stretch, weightings: [Weights], t: Int) {
         == max(stretch.ceiling(others, n), stretch.ceiling([weights], n))
     }
 
-    prove stretch.mean_of_ceilings(others, mean) <= stretch.mean_of_ceilings(weightings, mean)
     prove stretch.mean_of_ceilings([weights], mean) <= stretch.mean_of_ceilings(weightings, mean)
-  } else {
-    prove weightings == [weights]
   }
 }
 
@@ -194,10 +180,7 @@ proof fn sums_at_ends(parts: [Quartic], sign: Int, last: Int) {
   claim control_sum(parts, sign, last, 0) == control_scale * live_sum(parts, sign, 0)
   claim control_sum(parts, sign, last, 4) == control_scale * live_sum(parts, sign, last)
 
-  if parts.last() is some(part) {
-    sums_at_ends(parts[..parts.size - 1], sign, last)
-    quartic.ends_are_controls(part, last)
-  }
+  if parts.last() is some(part) { sums_at_ends(parts[..parts.size - 1], sign, last) }
 }
 
 proof fn highest_scales(weightings: [Weights], dead: Int, raising: Int, lowering: Int) {
@@ -220,9 +203,10 @@ proof fn ends_meet_ceilings(stretch: Stretch, weightings: [Weights]) {
   claim stretch.ceiling(weightings, 4) == control_scale * stretch.height(weightings, last)
 
   (dead, live) = (stretch.dead, stretch.live)
-  quartic.ends_are_controls(dead, last)
   sums_at_ends(live, 1, last)
   sums_at_ends(live, -1, last)
+
+  // The same reason holds at each end.
   highest_scales(weightings, dead.at(0), live_sum(live, 1, 0), live_sum(live, -1, 0))
   highest_scales(weightings, dead.at(last), live_sum(live, 1, last), live_sum(live, -1, last))
 }
