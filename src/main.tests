@@ -135,6 +135,17 @@ test "a peak that lies between two divisions is found" with scenarios {
   expect report.contains("Deflection (mm)  highest   48.720     1  4.852   C")
 }
 
+// The span's middle is halfway between two millimeters, and a load of zero makes one of them a
+// point.
+test "in a tie between a point and a millimeter, the leftmost is the peak" with scenarios {
+  for (at, rows) in [("1.500", "1.500L 1.500R"), ("1.501", "1.500 1.501L 1.501R")] {
+    span = "span 3.001 EI 5000\ndead uniform 40\ndead point 0 at {at}"
+    report =
+      run("- --divisions 1", "support pin\n{span}\nsupport roller\ncombination C dead 1").stdout
+    expect read_tables(report).last()?.rows.map(row => row[1]).join(" ") == "0.000 {rows} 3.001"
+  }
+}
+
 const reports = embed "../test/reports/"
 
 fn report_file(name: Str) -> Text {
