@@ -59,9 +59,10 @@ x is from the beam's left end.
 - `2-5` means spans 2 to 5, and `1,3,..,99` means every other span from 1 to 99.
 
 There's no limit on spans, but time grows with the cube of their number. With no two spans alike,
-100 take a quarter of a second, 400 take 9 seconds, and 700 take 50 seconds and 340 MB. Lengths
-and stiffnesses of 17 digits, as a script may write them, take about five times as long. Time also
-grows with the square of the loads on one span: 1,000 take 4 seconds, and 3,000 take 26.
+100 take under a second, 400 take 25 seconds, and 550 take 70 seconds and 250 MB. Lengths and
+stiffnesses of 17 digits, as a script may write them, take about five times as long. Time also grows
+with the square of the loads on one span: 1,000 take 5 seconds, and 3,000 take 30. A span's length
+counts only by its digits, so even one of 1e999 m takes under two seconds.
 
 ## How far to trust it
 **Proved,** for any number of spans, of the exact results before they're rounded and printed
