@@ -101,7 +101,8 @@ library of big integers, and say nothing about a run that stops without results.
   centimeter is tried with the stiffness model. One part is proved: the search finds the leftmost
   highest step of the polynomials that it's given (src/search.stet). Making those from the beam, and
   choosing between the search's answers and the other points, are only tested.
-- Choosing the other points and the Peaks table's rows, rounding and printing. Every row of the printed report is
-  compared with that model, on generated beams of up to five spans and on ones of 24 unequal spans.
+- Choosing the other points and the Peaks table's rows, rounding and printing. Every row of the
+  printed report is compared with that model, on generated beams of up to five spans and on ones of
+  24 unequal spans.
 - Which combination or point is named in a tie, and that a span with no effect isn't listed.
 - Reading the file and the options, and the messages for mistakes and unstable beams.

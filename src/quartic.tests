@@ -1,10 +1,10 @@
-import arrays
-
 type Term = Int where -50 <= it <= 50
 type Step = Int where 0 <= it <= 20
 
 fn quartic(terms: [Term; 5]) -> Quartic {
-  Quartic { terms: arrays.map(terms, term => Integer.from_int(term)) }
+  var curve = Quartic.zero()
+  for n, term in terms { curve.terms[n] = Integer.from_int(term) }
+  curve
 }
 
 fn small(number: Integer) -> Int { number.to_int() else panic("too large") }

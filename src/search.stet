@@ -7,7 +7,6 @@
 // digits in the length.
 part proofs/search
 
-import arrays
 import big { Integer }
 import ./quartic { AnyStep, Mean, Quartic, control_scale, zeros }
 import ./ratio { exact_quotient }
@@ -177,7 +176,12 @@ fn Stretch.ceilings(self, weightings: Weightings) -> [Integer; 5] {
   }
 
   dead = @dead.controls(@last)
-  arrays.map([0, 1, 2, 3, 4], n => highest(weightings, dead[n], raising[n], lowering[n]))
+  var ceilings = zeros()
+  for n in 0..5 {
+    ceilings[n] = highest(weightings, dead[n], raising[n], lowering[n])
+  }
+
+  ceilings
 }
 
 // `raising` is the sum of the live parts that are above zero, and `lowering` of those below.

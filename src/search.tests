@@ -21,7 +21,9 @@ fn Curve.quartic(self) -> Quartic {
   }
 
   terms[0] += @offset
-  Quartic { terms: arrays.map(terms, term => Integer.from_int(term)) }
+  var curve = Quartic.zero()
+  for n, term in terms { curve.terms[n] = Integer.from_int(term) }
+  curve
 }
 
 fn weights(dead: Int, live: Int) -> Weights {
