@@ -4,6 +4,9 @@
 None.
 
 ## Rules that must always hold
+In rules 1, 2, 7 and 8, a combination is one that counts for that quantity. If a file has service
+combinations, they alone count for deflection, and the others alone for everything else.
+
 1. No combination and no arrangement of live load gives a value outside the envelope, at any
    reported point, however many spans there are.
 2. The combination and the loaded spans that are named beside a value really produce that value.
@@ -16,6 +19,9 @@ None.
    pull down.
 8. No combination and no arrangement gives a shear, moment or deflection, at any whole millimeter
    inside a span, beyond the worst in that span's rows.
+9. A limit's row says `ok` only if no arrangement of its combination takes any whole millimeter of
+   the bay beyond the limit. Its named spans really produce its worst deflection.
+10. With every EI multiplied by the printed factor, all limits are met.
 
 ## Other rules
 - When combinations tie, the first in the file is named. When points tie for a peak, the leftmost is.
@@ -33,14 +39,21 @@ None.
   an envelope: 10 kN/m on 8 m gives no shear at midspan as one span, and ±10 kN as two.
 - Dead load is permanent, and is never patterned: a combination's dead multiplier applies to all
   spans at once.
-- Every combination counts for every quantity. For service deflections, run a file with just those
-  combinations.
+- A service combination never counts for uplift, even if it would lift the beam off a support.
+- A bay's worst deflection is measured from the unloaded beam, so an overhang's includes the tilt
+  that the spans behind it give it.
+- A limit is checked before rounding, so a row can fail with `worst` and `allowed` printed alike.
+  Its `used` is then still above 1.000.
+- A span's points count for a limit even where they aren't at whole millimeters, so `--divisions`
+  can change a worst deflection very slightly.
+- A limit that's given twice gets two rows.
 - There's one kind of live load. All of it on one span comes and goes together, under one multiplier.
 - A point load at the very end of a span comes and goes with that span. The shear in a span's first
   and last rows is taken just inside it, so it leaves out a load that goes straight into the support.
 - Loads and multipliers may be negative or zero. The beam's own weight isn't added.
-- A file needs at least one combination. Each has a different name, which is one word. Case
-  and accents make two names differ, but invisible characters don't.
+- A file needs at least one `combination` line. Each combination, service or not, has a different
+  name, which is one word. Case and accents make two names differ, but invisible characters don't.
+  A limit finds its combination by the same rule.
 - Only the first mistake in a file is reported.
 - A file is UTF-8, comments included. A line ends at LF, CR LF or a lone CR. Any other control
   character but a tab is a mistake, and so are Unicode's line and paragraph separators.
