@@ -2,7 +2,7 @@
 part proofs/analysis
 
 import ./balance { Balance }
-import ./beam { Beam, Combination, Combinations }
+import ./beam { Beam, Combination, CombinationSet, Combinations }
 import ./effect { Effect }
 import ./envelope { Envelope, Extreme }
 import ./loading { Loading, all_live_alone, dead_alone, loading_of }
@@ -15,7 +15,8 @@ import ./solver { answer, arriving, leaving }
 import ./statics { is_balanced, net_of_loads, net_with_supports }
 import ./theory { Gauge, State, is_solution, position_of, reading }
 
-// `position` is from the left end of the beam. Deflection is in m.
+// `position` is from the left end of the beam. Deflection is in m. Each envelope's combinations are
+// numbered among those that count for its quantity.
 pub data PointResult {
   point: Point,
   position: Ratio,
@@ -33,7 +34,7 @@ pub data SupportResult { index: Size, unfactored: Unfactored, force: Envelope, m
 // All that the report prints. Only this module can make one, and it has to prove these claims.
 pub type Analysis {
   pub readonly beam: Beam,
-  pub readonly combinations: Combinations,
+  pub readonly combinations: CombinationSet,
   pub readonly spans: List<List<PointResult>>,
   pub readonly supports: List<SupportResult>,
   pub readonly total_load: Unfactored,
@@ -47,7 +48,7 @@ pub type Analysis {
 
   // So are each support's. All that aren't free are listed, in order.
   claim @supports.map(result => Int(result.index)) == real_supports(@beam, @beam.supports.size)
-  claim every result in @supports { result.is_true_of(@beam, @combinations) }
+  claim every result in @supports { result.is_true_of(@beam, @combinations.for_forces) }
 
   // Those supports' forces and moments balance the loads. The proof is the check in `analyze`.
   claim every loading: Loading { is_balanced(@beam, loading, answer(@beam, loading)) }
@@ -101,21 +102,21 @@ pub spec fn is_true_extreme(
 pub spec fn PointResult.is_true_of(
   self,
   beam: Beam,
-  combinations: [Combination],
+  combinations: CombinationSet,
   span: Int,
 ) -> Bool {
   opaque
   cut = theory.Cut { span, x: @point.offset.value(), side: @point.side }
   @position.value() == position_of(beam, span).plus(cut.x)
-    and is_true_envelope(@shear, beam, combinations, :inside(cut, :shear))
-    and is_true_envelope(@moment, beam, combinations, :inside(cut, :moment))
-    and is_true_envelope(@deflection, beam, combinations, :inside(cut, :deflection))
+    and is_true_envelope(@shear, beam, combinations.for_forces, :inside(cut, :shear))
+    and is_true_envelope(@moment, beam, combinations.for_forces, :inside(cut, :moment))
+    and is_true_envelope(@deflection, beam, combinations.for_deflection, :inside(cut, :deflection))
 }
 
 pub spec fn are_true_of_span(
   results: [PointResult],
   beam: Beam,
-  combinations: [Combination],
+  combinations: CombinationSet,
   span: Int,
 ) -> Bool {
   opaque
@@ -139,7 +140,7 @@ pub spec fn real_supports(beam: Beam, count: Int) -> [Int] {
   range_list(0, count).filter(support => beam.supports.get(support) is not some(:free))
 }
 
-pub fn analyze(beam: Beam, combinations: Combinations, divisions: Divisions) -> Analysis {
+pub fn analyze(beam: Beam, combinations: CombinationSet, divisions: Divisions) -> Analysis {
   claim result.beam == beam and result.combinations == combinations
 
   positions = beam.support_positions()
@@ -151,13 +152,13 @@ pub fn analyze(beam: Beam, combinations: Combinations, divisions: Divisions) -> 
     invariant is_arriving(previous_end, beam, span), solver.is_solvable_up_to(beam, span)
     invariant spans.size == span
     invariant every done, results in spans { are_true_of_span(results, beam, combinations, done) }
-    invariant are_first_supports(supports, beam, combinations, span)
+    invariant are_first_supports(supports, beam, combinations.for_forces, span)
     invariant has_first_supports(balance, beam, span)
 
     start = solver.start_of_span(beam, span, previous_end)
     if Reaction.at(beam, span, previous_end, start) is some(reaction) {
       reaction.add_to(edit balance, beam, positions[span])
-      supports.push(reaction.result(beam, combinations))
+      supports.push(reaction.result(beam, combinations.for_forces))
     }
 
     spans.push(span_rows(beam, combinations, span, positions[span], start, divisions))
@@ -167,7 +168,7 @@ pub fn analyze(beam: Beam, combinations: Combinations, divisions: Divisions) -> 
   last = beam.spans.size
   if Reaction.at(beam, last, previous_end, Section {}) is some(reaction) {
     reaction.add_to(edit balance, beam, positions[last])
-    supports.push(reaction.result(beam, combinations))
+    supports.push(reaction.result(beam, combinations.for_forces))
   }
 
   if not balance.is_exact() { panic("the support forces don't balance the loads") }
@@ -189,7 +190,8 @@ pub fn Analysis.uplift(self) -> List<Bool> {
   claim result.size == @beam.supports.size
   claim every support, is_named in result {
     is_named
-      == (@beam.supports[support] != :free and ever_pulls_down(@beam, @combinations, support))
+      == (@beam.supports[support] != :free
+        and ever_pulls_down(@beam, @combinations.for_forces, support))
   }
 
   List.filled_by(@beam.supports.size, index => {
@@ -198,9 +200,9 @@ pub fn Analysis.uplift(self) -> List<Bool> {
 }
 
 fn Analysis.pulls_down(self, support: SupportResult) -> Bool {
-  proved require support.is_true_of(@beam, @combinations)
-  claim result == ever_pulls_down(@beam, @combinations, support.index) by {
-    lowest_decides_uplift(support.force, @beam, @combinations, support.index)
+  proved require support.is_true_of(@beam, @combinations.for_forces)
+  claim result == ever_pulls_down(@beam, @combinations.for_forces, support.index) by {
+    lowest_decides_uplift(support.force, @beam, @combinations.for_forces, support.index)
   }
 
   support.force.lowest.value.sign() < 0
@@ -210,7 +212,7 @@ fn Analysis.pulls_down(self, support: SupportResult) -> Bool {
 // position of the span's left end, and `start` is the section there.
 fn span_rows(
   beam: Beam,
-  combinations: Combinations,
+  combinations: CombinationSet,
   span: Size,
   origin: Ratio,
   start: Section,
@@ -230,7 +232,7 @@ fn span_rows(
 
 fn span_results(
   beam: Beam,
-  combinations: Combinations,
+  combinations: CombinationSet,
   span: Size,
   origin: Ratio,
   start: Section,
@@ -246,9 +248,9 @@ fn span_results(
     PointResult {
       point,
       position: origin.plus(point.offset),
-      shear: envelope_at(beam, combinations, start, place, :shear),
-      moment: envelope_at(beam, combinations, start, place, :moment),
-      deflection: envelope_at(beam, combinations, start, place, :deflection),
+      shear: envelope_at(beam, combinations.for_forces, start, place, :shear),
+      moment: envelope_at(beam, combinations.for_forces, start, place, :moment),
+      deflection: envelope_at(beam, combinations.for_deflection, start, place, :deflection),
     }
   })
 }

@@ -214,3 +214,18 @@ test "so they do when every span has both types of load" (
   combinations = "combination a dead 1.35 live 1.5\ncombination b dead 0.9 live -0.3"
   expect_peaks(long_sketch(6, seed).file() + combinations, sixths, divisions)
 }
+
+test "and when deflection has combinations of its own" (
+  seed: u64,
+  multipliers: [Multipliers; 3],
+  sixths: Sixths,
+  divisions: FewDivisions,
+) {
+  var file = long_sketch(4, seed).file()
+  for index, pair in multipliers {
+    keyword = if index == 1 { "combination" } else { "service" }
+    file.add("{keyword} c{index} dead {pair.dead}e-1 live {pair.live}e-1\n")
+  }
+
+  expect_peaks(file, sixths, divisions)
+}

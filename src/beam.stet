@@ -15,10 +15,37 @@ pub data Span {
   live: List<Load> = [],
 }
 
+pub type Use = strength | service
+
 // The multipliers for the two types of load.
-pub data Combination { name: Text, dead: Ratio, live: Ratio }
+pub data Combination { name: Text, dead: Ratio, live: Ratio, use: Use = :strength }
 
 pub type Combinations = List<Combination> where it.size > 0
+
+// All of a file's combinations, and those that count for each quantity, in the file's order.
+// `for_forces` is for shear, moment and the supports.
+pub type CombinationSet {
+  pub readonly all: List<Combination>,
+  pub readonly for_forces: Combinations,
+  pub readonly for_deflection: Combinations,
+}
+  claim @for_forces == @all.filter(each => each.use == :strength)
+  claim @for_deflection
+    == if @all.any(each => each.use == :service) {
+      @all.filter(each => each.use == :service)
+    } else {
+      @for_forces
+    }
+
+// Returns none if no combination is for strength.
+pub fn CombinationSet.of(all: [Combination]) -> CombinationSet? {
+  claim (result is not none) == all.any(each => each.use == :strength)
+  claim if result is some(set) { set.all == all }
+
+  strength = try Combinations.of(all.filter(each => each.use == :strength))
+  service = Combinations.of(all.filter(each => each.use == :service))
+  CombinationSet { all, for_forces: strength, for_deflection: service else strength }
+}
 
 // Span i runs from support i to support i + 1. An end or a joint that nothing holds has a `free`
 // support.

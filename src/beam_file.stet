@@ -1,10 +1,10 @@
 // Reads the file that describes a beam, from its left end to its right. README.md gives the layout.
 import unicode
-import ./beam { Beam, Combination, Combinations, Load, Positive, Span }
+import ./beam { Beam, Combination, CombinationSet, Load, Positive, Span, Use }
 import ./ratio { Ratio }
 import ./supports { Support }
 
-pub data Problem { beam: Beam, combinations: Combinations }
+pub data Problem { beam: Beam, combinations: CombinationSet }
 
 // `line` is none if the mistake is something that the whole file lacks.
 pub data Mistake { line: Int?, message: Text }
@@ -24,11 +24,12 @@ pub fn parse(file: [u8]) -> Problem {
     fail mistake("the last span needs a support after it, which is `support free` for an overhang")
   }
 
-  if combinations.is_empty() {
-    fail mistake("there are no combinations. Add one, such as `combination ULS dead 1.35 live 1.5`")
+  set = CombinationSet.of(combinations) else {
+    found = if combinations.is_empty() { "no combinations" } else { "no combinations for strength" }
+    fail mistake("there are {found}. Add one, such as `combination ULS dead 1.35 live 1.5`")
   }
 
-  Problem { beam: Beam(spans, supports), combinations }
+  Problem { beam: Beam(spans, supports), combinations: set }
 }
 
 fn mistake(message: Str) -> Mistake { Mistake { line: none, message } }
@@ -63,8 +64,11 @@ fn Draft.add_line(edit self, words: [Str]) {
     "support" => @add_support(words[1..])
     "span" => @add_span(words[1..])
     "dead" | "live" => @add_load(keyword == "live", words[1..])
-    "combination" => @add_combination(words[1..])
-    else => fail mistake("expected support, span, dead, live or combination, but found `{keyword}`")
+    "combination" => @add_combination(keyword, :strength, words[1..])
+    "service" => @add_combination(keyword, :service, words[1..])
+    else => fail mistake(
+      "expected support, span, dead, live, combination or service, but found `{keyword}`"
+    )
   }
 }
 
@@ -114,7 +118,7 @@ fn parse_load(words: [Str], length: Ratio) -> Load {
   }
 }
 
-fn Draft.add_combination(edit self, words: [Str]) {
+fn Draft.add_combination(edit self, keyword: Str, use: Use, words: [Str]) {
   combination = match words {
     [name, "dead", dead, "live", live] | [name, "live", live, "dead", dead] => Combination {
       name,
@@ -123,7 +127,7 @@ fn Draft.add_combination(edit self, words: [Str]) {
     }
     [name, "dead", dead] => Combination { name, dead: number(dead), live: Ratio(0) }
     [name, "live", live] => Combination { name, dead: Ratio(0), live: number(live) }
-    else => fail mistake("expected `combination NAME dead MULTIPLIER live MULTIPLIER`")
+    else => fail mistake("expected `{keyword} NAME dead MULTIPLIER live MULTIPLIER`")
   }
 
   name = visible_form(combination.name)
@@ -132,7 +136,7 @@ fn Draft.add_combination(edit self, words: [Str]) {
     fail mistake("there's already a combination named `{combination.name}`")
   }
 
-  @combinations.push(combination)
+  @combinations.push(Combination { ..combination, use })
 }
 
 // What a reader of the report sees of a name.

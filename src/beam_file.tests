@@ -15,6 +15,7 @@ const sample = """
   combination backward live 1 dead 0.9
   combination 1.4D dead 1.4
   combination L live 1
+  service SLS dead 1 live 0.7
   """
 
 test "every kind of line is read" {
@@ -33,11 +34,12 @@ test "every kind of line is read" {
       live: [:uniform(Ratio(-3), Ratio(1, 2), Ratio(3, 2))],
     },
   ]
-  expect problem.combinations == [
+  expect problem.combinations.all == [
     Combination { name: "ULS", dead: Ratio(27, 20), live: Ratio(3, 2) },
     Combination { name: "backward", dead: Ratio(9, 10), live: Ratio(1) },
     Combination { name: "1.4D", dead: Ratio(7, 5), live: Ratio(0) },
     Combination { name: "L", dead: Ratio(0), live: Ratio(1) },
+    Combination { name: "SLS", dead: Ratio(1), live: Ratio(7, 10), use: :service },
   ]
 }
 
@@ -77,6 +79,19 @@ test "so is a name that differs from another only by a mark that isn't printed" 
   expect_mistake("backward", "ULS\u{200e}", 12, "already a combination named")
 }
 
+test "a service combination can't share a name with one of either kind" {
+  expect_mistake("SLS", "ULS", 15, "already a combination named `ULS`")
+  expect_mistake("combination backward", "service L", 14, "already a combination named `L`")
+  expect_mistake("combination backward", "service SLS", 15, "already a combination named `SLS`")
+}
+
+test "a service line has the forms of a combination line" {
+  form = each("dead 2 live 3", "live 3 dead 2", "dead 2", "live 3")
+  combinations = parse("service A {form}\ncombination B {form}\n{sample}").combinations.all
+  expect combinations[0] == Combination { ..combinations[1], name: "A", use: :service }
+  expect_mistake("live 0.7", "dead 0.7", 15, "expected `service NAME")
+}
+
 fn accepts_names(names: [Str]) -> Bool {
   lines = names.map(name => "\ncombination {name} dead 1")
   _ = parse(sample + lines.join("")) catch _ { return false }
@@ -114,7 +129,7 @@ test "no word is skipped or guessed at, whether it's extra, misspelled or missin
       if at == words.size { continue }
 
       expect line_of_mistake(index, words[..at] + words[at + 1..]) == index + 1
-      is_name = words[0] == "combination" and at == 1
+      is_name = words[0] is "combination" | "service" and at == 1
       if not is_name {
         expect line_of_mistake(index, words[..at] + ["oops"] + words[at + 1..]) == index + 1
       }
@@ -195,7 +210,8 @@ test "a byte that isn't UTF-8 is reported with its line, even in a comment" {
 
 test "a file needs a span and a combination" {
   expect_mistake(sample, "", none, "no spans")
-  expect_mistake("combination", "#", none, "no combinations")
+  expect_mistake("combination", "#", none, "no combinations for strength")
+  expect_mistake(sample.cut_text("\n\n").1 else panic("it has a gap"), "", none, "no combinations.")
 }
 
 test "an unstable beam isn't read" {

@@ -12,33 +12,56 @@ pub table Mesh | divisions: Int {
   quarters     | 4
 }
 
+type Named { name: Text, pair: Multipliers, is_service: Bool }
+
 // The model's solutions for the dead load alone, and for each span's live load alone. It adds them
 // up, and doesn't try each pattern, so that it can follow a long beam.
 pub type Expected {
   sketch: Sketch,
-  combinations: List<Multipliers>,
+  combinations: List<Named>,
   mesh: Mesh,
   dead: Solution,
   live: List<Solution>,
 }
 
-// Returns none for an unstable beam.
-pub fn Expected.of(sketch: Sketch, combinations: [Multipliers], mesh: Mesh) -> Expected? {
+// Returns none for an unstable beam. The combinations are named c0, c1 and so on.
+pub fn Expected.of(sketch: Sketch, pairs: [Multipliers], mesh: Mesh) -> Expected? {
   dead = try sketch.solve(1.0, 0.0, 0)
   live = List.filled_by(sketch.spans.size, span => {
     sketch.solve(0.0, 1.0, 1 << span) else panic("it's stable")
   })
 
+  combinations = List.filled_by(pairs.size, index => {
+    Named { name: "c{index}", pair: pairs[index], is_service: false }
+  })
+
   Expected { sketch, combinations, mesh, dead, live }
+}
+
+// These are named s0, s1 and so on, and each goes before one of the others in the file.
+pub fn Expected.with_service(take self, pairs: [Multipliers]) -> Expected {
+  var expected = self
+  for index, pair in pairs {
+    expected.combinations.insert(2 * index, Named { name: "s{index}", pair, is_service: true })
+  }
+
+  expected
+}
+
+fn Expected.has_service(self) -> Bool { @combinations.any(named => named.is_service) }
+
+// The same beam, under some of its combinations.
+fn Expected.under(self, counts: fn(Named) -> Bool) -> Expected {
+  Expected { ..self, combinations: @combinations.filter(counts) }
 }
 
 pub fn Expected.arguments(self) -> Text { "- --divisions {@mesh.divisions} --decimals 9" }
 
-// The combinations are named c0, c1 and so on.
 pub fn Expected.file(self) -> Text {
   var file = @sketch.file()
-  for index, pair in @combinations {
-    file.add("combination c{index} dead {tenths(pair.dead)} live {tenths(pair.live)}\n")
+  for Named { name, pair, is_service } in @combinations {
+    keyword = if is_service { "service" } else { "combination" }
+    file.add("{keyword} {name} dead {tenths(pair.dead)} live {tenths(pair.live)}\n")
   }
 
   file
@@ -48,22 +71,28 @@ fn tenths(count: Int) -> F64 { F64(count) / 10.0 }
 
 pub fn Expected.check(self, report: Str) {
   var tables = read_tables(report)
-  if @sketch.supports().has(:fixed) { @check_support_moments(tables.remove(3)) }
+  strength = @under(named => not named.is_service)
+  service = @under(named => named.is_service or not @has_service())
+  if @sketch.supports().has(:fixed) { strength.check_support_moments(tables.remove(3)) }
   [combinations, peaks, forces, balance, shear, moment, deflection] =
     tables else panic("a table is missing, or there's one too many")
 
   expect combinations.rows.size == @combinations.size
-  for index, pair in @combinations {
-    expect combinations.rows[index]
-      == ["c{index}", tenths(pair.dead).to_fixed(9), tenths(pair.live).to_fixed(9)]
+  for index, Named { name, pair, is_service } in @combinations {
+    var cells: List<Text> = [name, tenths(pair.dead).to_fixed(9), tenths(pair.live).to_fixed(9)]
+    if @has_service() {
+      cells.push(if is_service { "service" } else { "strength" })
+    }
+
+    expect combinations.rows[index] == cells
   }
 
-  @check_support_forces(forces)
+  strength.check_support_forces(forces)
   @check_balance(balance)
   rows = @with_peaks(@usual_rows(), shear)
-  @check_along_beam(shear, rows, cut => cut.shear)
-  @check_along_beam(moment, rows, cut => cut.moment)
-  @check_along_beam(deflection, rows, cut => cut.deflection, scale: 1000.0)
+  strength.check_along_beam(shear, rows, cut => cut.shear)
+  strength.check_along_beam(moment, rows, cut => cut.moment)
+  service.check_along_beam(deflection, rows, cut => cut.deflection, scale: 1000.0)
 
   expect peaks.rows.size == 6
   for index, along in [shear, moment, deflection] {
@@ -77,7 +106,7 @@ fn Expected.furthest(self, measure: fn(Solution) -> F64, direction: F64) -> F64 
   dead = measure(@dead)
   live = @live.map(solution => measure(solution))
   var worst = -F64.infinity()
-  for pair in @combinations {
+  for Named { pair, .. } in @combinations {
     var furthest = direction * tenths(pair.dead) * dead
     for part in live { furthest += max(direction * tenths(pair.live) * part, 0.0) }
     worst = max(worst, furthest)
@@ -92,8 +121,8 @@ fn Expected.check_envelope(self, cells: [Text], measure: fn(Solution) -> F64, sc
   for (at, direction) in [(0, 1.0), (3, -1.0)] {
     value = read_number(cells[at]) / scale
     var named = F64.infinity()
-    for index, pair in @combinations {
-      if cells[at + 1] == "c{index}" {
+    for Named { name, pair, .. } in @combinations {
+      if cells[at + 1] == name {
         named = tenths(pair.dead) * measure(@dead)
         for span in read_spans(cells[at + 2]) {
           named += tenths(pair.live) * measure(@live[span - 1])

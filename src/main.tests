@@ -162,6 +162,7 @@ test "the owner's examples give the owner's reports" with scenarios {
     ("zero_force", "- --divisions 1"),
     ("off_the_millimeter", "- --divisions 1"),
     ("thousand_kilometers", "- --divisions 1"),
+    ("creep", "- --divisions 1"),
   )
 
   expect run(arguments, report_file("{name}.beam"))
@@ -174,6 +175,13 @@ test "supports that have to pull down are named right under the support forces" 
   result = run("- --decimals 1", two_spans.replace("dead 0.5", "dead 0.1 live 1"))
   expect result.exit_code == 0 and result.stderr == ""
   expect result.stdout.contains("-1.0  light        1\n{uplift} 1,3\n\nBalance")
+}
+
+test "a service combination brings no uplift" with scenarios {
+  expect run("-", "{two_spans}\ncombination Q live 1").stdout.contains(uplift)
+
+  result = run("-", "{two_spans}\nservice Q live 1")
+  expect result.exit_code == 0 and not result.stdout.contains(uplift)
 }
 
 // An overhang as long as the span behind it leaves the far support with nothing to carry.
@@ -248,6 +256,16 @@ test "so it is on 24 unequal spans with mixed supports" (seed: u64) with scenari
   set_time_limit(120s)
   combinations = [Multipliers { dead: 14, live: 16 }, Multipliers { dead: 9, live: -3 }]
   expect_report(Expected.of(long_sketch(24, seed), combinations, :halves) else panic("it's stable"))
+}
+
+test "so it is with service combinations among the others" (
+  seed: u64,
+  combinations: [Multipliers; 2],
+  service: [Multipliers; 2],
+  mesh: Mesh,
+) with scenarios {
+  expected = Expected.of(long_sketch(3, seed), combinations, mesh) else panic("it's stable")
+  expect_report(expected.with_service(service))
 }
 
 const cantilever =

@@ -2,7 +2,7 @@
 // along the beam. Shear needs no search, as it's straight from each point to the next.
 import big { Integer }
 import ./analysis { PointResult }
-import ./beam { Beam, Combinations }
+import ./beam { Beam, CombinationSet, Combinations }
 import ./effect { Effect }
 import ./envelope { Envelope }
 import ./points { Point, points_of }
@@ -23,7 +23,7 @@ type Peaks { highest: Peak, lowest: Peak }
 // position of the span's left end, and `start` is the section there.
 pub fn missing_peaks(
   beam: Beam,
-  combinations: Combinations,
+  combinations: CombinationSet,
   span: Size,
   origin: Ratio,
   start: Section,
@@ -38,8 +38,8 @@ pub fn missing_peaks(
     gap = Gap.between(origin, changes[index - 1].offset, changes[index].offset) else continue
     place = Place { span, offset: gap.first, side: :left }
     series = series_at(beam, start, place, Ratio(1, millimeters_per_meter))
-    moment.search(gap, series.moment, combinations)
-    deflection.search(gap, series.deflection, combinations)
+    moment.search(gap, series.moment, combinations.for_forces)
+    deflection.search(gap, series.deflection, combinations.for_deflection)
   }
 
   var missing = List<Point>()

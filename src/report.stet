@@ -1,6 +1,7 @@
 // Lays an analysis out as text. Spans and supports are numbered from 1.
 import unicode { Align, format_table }
 import ./analysis { Analysis, PointResult }
+import ./beam { Combination, CombinationSet }
 import ./envelope { Envelope, Extreme }
 import ./ratio { Ratio, max_exponent }
 import ./span_list
@@ -22,6 +23,13 @@ fn Measure.of(self, result: PointResult) -> read Envelope {
   }
 }
 
+fn Measure.counted(self, combinations: CombinationSet) -> [Combination] {
+  match self {
+    :shear | :moment => combinations.for_forces
+    :deflection => combinations.for_deflection
+  }
+}
+
 pub data Report { analysis: read Analysis, decimals: Decimals }
 
 pub fn Report.text(self) -> Text {
@@ -37,9 +45,15 @@ pub fn Report.text(self) -> Text {
 
 // Shows what the file's combinations were taken to mean, as a multiplier that's left out is 0.
 fn Report.multipliers(self) -> Text {
+  combinations = @analysis.combinations.all
   var rows: List<List<Text>> = [["name", "dead", "live"]]
-  for combination in @analysis.combinations {
+  for combination in combinations {
     rows.push([combination.name, @label(combination.dead), @label(combination.live)])
+  }
+
+  if combinations.any(combination => combination.use == :service) {
+    rows[0].push("use")
+    for index, combination in combinations { rows[index + 1].push(combination.use.name) }
   }
 
   titled("Combinations", rows, [:left, :right, :right])
@@ -80,7 +94,7 @@ fn Report.peak(self, measure: Measure, is_highest: Bool) -> List<Text> {
     @number(extreme.value, measure.scale),
     "{peak_span + 1}",
     @position(result),
-  ] + @cause(extreme)
+  ] + cause(extreme, measure.counted(@analysis.combinations))
 }
 
 const envelope_headings: List<Text> = [
@@ -92,7 +106,7 @@ const envelope_alignments: List<Align> = [:right, :left, :left, :right, :left, :
 fn Report.support_forces(self) -> Text {
   var rows: List<List<Text>> = [["support", "type"] + envelope_headings]
   for support in @analysis.supports {
-    rows.push(@support_name(support.index) + @envelope(support.force))
+    rows.push(@support_name(support.index) + @reaction(support.force))
   }
 
   titled("Support forces (kN), positive upward", rows, [:right, :left] + envelope_alignments)
@@ -109,7 +123,7 @@ fn Report.support_moments(self) -> Text {
   var rows: List<List<Text>> = [["support", "type"] + envelope_headings]
   for support in @analysis.supports {
     if support.moment is some(moment) {
-      rows.push(@support_name(support.index) + @envelope(moment))
+      rows.push(@support_name(support.index) + @reaction(moment))
     }
   }
 
@@ -134,9 +148,11 @@ fn Report.balance(self) -> Text {
 
 fn Report.along_beam(self, measure: Measure) -> Text {
   var rows: List<List<Text>> = [["span", "x (m)"] + envelope_headings]
+  combinations = measure.counted(@analysis.combinations)
   for span, results in @analysis.spans {
     for result in results {
-      rows.push(["{span + 1}", @position(result)] + @envelope(measure.of(result), measure.scale))
+      cells = @envelope(measure.of(result), combinations, measure.scale)
+      rows.push(["{span + 1}", @position(result)] + cells)
     }
   }
 
@@ -148,14 +164,24 @@ fn titled(title: Str, rows: [List<Text>], alignments: [Align]) -> Text {
   "{title}\n{format_table(rows, alignments)}"
 }
 
-fn Report.envelope(self, envelope: Envelope, scale: Int = 1) -> List<Text> {
+fn Report.reaction(self, envelope: Envelope) -> List<Text> {
+  @envelope(envelope, @analysis.combinations.for_forces)
+}
+
+// `combinations` are those that the envelope was taken over.
+fn Report.envelope(
+  self,
+  envelope: Envelope,
+  combinations: [Combination],
+  scale: Int = 1,
+) -> List<Text> {
   [envelope.highest, envelope.lowest].flat_map(
-    extreme => [@number(extreme.value, scale)] + @cause(extreme)
+    extreme => [@number(extreme.value, scale)] + cause(extreme, combinations)
   )
 }
 
-fn Report.cause(self, extreme: Extreme) -> List<Text> {
-  [@analysis.combinations[extreme.combination].name, span_list.describe(extreme.loaded)]
+fn cause(extreme: Extreme, combinations: [Combination]) -> List<Text> {
+  [combinations[extreme.combination].name, span_list.describe(extreme.loaded)]
 }
 
 fn Report.support_name(self, index: Size) -> List<Text> {
