@@ -6,7 +6,7 @@ import ./beam { Beam, Combination, CombinationSet, Combinations }
 import ./effect { Effect }
 import ./envelope { Envelope, Extreme }
 import ./loading { Loading, all_live_alone, dead_alone, loading_of }
-import ./peaks { missing_peaks }
+import ./peaks { furthest_offsets, missing_peaks }
 import ./points { Divisions, Point, points_of }
 import ./ratio { Ratio }
 import ./rational { Rational, whole }
@@ -30,6 +30,10 @@ pub data Unfactored { dead: Ratio, live: Ratio }
 
 // The force is upward. The moment is counterclockwise, and only a fixed support has one.
 pub data SupportResult { index: Size, unfactored: Unfactored, force: Envelope, moment: Envelope? }
+
+// The furthest that one combination moves one place, up or down, and the arrangement that does it.
+// `offset` is from the left end of the span, and `position` from that of the beam.
+pub data Deflection { span: Size, offset: Ratio, position: Ratio, value: Ratio, loaded: List<Bool> }
 
 // All that the report prints. Only this module can make one, and it has to prove these claims.
 pub type Analysis {
@@ -132,6 +136,18 @@ pub spec fn SupportResult.is_true_of(self, beam: Beam, combinations: [Combinatio
     and (@moment is not none) == (beam.supports.get(@index) is some(:fixed))
     and if @moment is some(moment) {
       is_true_envelope(moment, beam, combinations, :support_moment(@index))
+    }
+}
+
+// The named spans give exactly this deflection there, and no arrangement gives a larger one.
+pub spec fn Deflection.is_true_of(self, beam: Beam, combination: Combination) -> Bool {
+  opaque
+  gauge = Gauge.inside(theory.Cut { span: @span, x: @offset.value(), side: :left }, :deflection)
+  @position.value() == position_of(beam, @span).plus(@offset.value())
+    and @value.value() == true_value(beam, loading_of(combination, @loaded), gauge)
+    and every loaded: [Bool] {
+      other = true_value(beam, loading_of(combination, loaded), gauge)
+      not @value.value().abs().is_below(other.abs())
     }
 }
 
@@ -253,6 +269,56 @@ fn span_results(
       deflection: envelope_at(beam, combinations.for_deflection, start, place, :deflection),
     }
   })
+}
+
+// The span's worst deflection under each combination by itself, among its points and its whole
+// millimeters. In a tie it's the leftmost, and then the downward one.
+fn worst_deflections(
+  beam: Beam,
+  combinations: [Combination],
+  span: Size,
+  origin: Ratio,
+  start: Section,
+  divisions: Divisions,
+) -> List<Deflection> {
+  proved require span < beam.spans.size, origin.value() == position_of(beam, span)
+  proved require is_leaving(start, beam, span)
+  claim result.size == combinations.size
+  claim every index, worst in result {
+    worst.span == span and worst.is_true_of(beam, combinations[index])
+  }
+
+  if combinations.is_empty() { return [] }
+
+  // The span's other points are its peaks, which are at whole millimeters.
+  usual = points_of(beam.spans[span], divisions)
+  offsets = furthest_offsets(beam, combinations, span, origin, start, usual)
+  List.filled_by(combinations.size, index => {
+    deflection_at(beam, combinations[index], span, origin, start, offsets[index])
+  })
+}
+
+fn deflection_at(
+  beam: Beam,
+  combination: Combination,
+  span: Size,
+  origin: Ratio,
+  start: Section,
+  offset: Ratio,
+) -> Deflection {
+  proved require span < beam.spans.size, origin.value() == position_of(beam, span)
+  proved require is_leaving(start, beam, span)
+  claim result.span == span and result.is_true_of(beam, combination)
+
+  place = Place { span, offset, side: :left }
+  Envelope { highest, lowest } = envelope_at(beam, [combination], start, place, :deflection)
+  Extreme { value, loaded, .. } = if highest.value.abs().is_below(lowest.value.abs()) {
+    lowest
+  } else {
+    highest
+  }
+
+  Deflection { span, offset, position: origin.plus(offset), value, loaded }
 }
 
 fn envelope_at(

@@ -229,3 +229,69 @@ test "and when deflection has combinations of its own" (
 
   expect_peaks(file, sixths, divisions)
 }
+
+// Every arrangement at every one of these points, as (value, offset), from left to right.
+fn every_deflection(
+  beam: Beam,
+  combination: Combination,
+  span: Size,
+  start: Section,
+  points: [Point],
+) -> List<(Ratio, Ratio)> {
+  points.flat_map(point => {
+    effect =
+      value_at(beam, start, Place { span, offset: point.offset, side: point.side }, :deflection)
+    List.filled_by(
+      1 << beam.spans.size,
+      pattern => (effect.with_pattern(combination, pattern), point.offset),
+    )
+  })
+}
+
+// Bit i of `pattern` says whether span i has its live load.
+fn Effect.with_pattern(self, combination: Combination, pattern: Int) -> Ratio {
+  var sum = Ratio { numerator: @dead, denominator: @denominator }.times(combination.dead)
+  for span, part in @live {
+    if (pattern >> span) & 1 == 0 { continue }
+    sum = sum.plus(Ratio { numerator: part, denominator: @denominator }.times(combination.live))
+  }
+
+  sum
+}
+
+// The largest in size. In a tie it's the first, unless a later one at the same place is downward.
+fn worst_of(tried: [(Ratio, Ratio)]) -> (Ratio, Ratio) {
+  var worst = tried[0]
+  for (value, place) in tried {
+    (square, worst_square) = (value.times(value), worst.0.times(worst.0))
+    is_downward_twin = square.equals(worst_square) and place.equals(worst.1) and value.sign() > 0
+    if worst_square.is_below(square) or is_downward_twin { worst = (value, place) }
+  }
+
+  worst
+}
+
+test "a span's worst deflections are what trying every arrangement at every millimeter finds" (
+  seed: u64,
+  multipliers: [Multipliers; 2],
+  sixths: Sixths,
+  divisions: FewDivisions,
+) {
+  beam =
+    miniature(beam_file.parse(long_sketch(3, seed).file() + "combination c dead 1").beam, sixths)
+  combinations = multipliers.map(pair => {
+    Combination { name: "any", dead: Ratio(pair.dead, 10), live: Ratio(pair.live, 10) }
+  })
+
+  var previous_end = Section {}
+  for span, origin in beam.support_positions()[..3] {
+    start = solver.start_of_span(beam, span, previous_end)
+    previous_end = cross_span(beam, span, start)
+    usual = points_of(beam.spans[span], divisions)
+    places = with_every_millimeter(usual, origin, beam.spans[span].length)
+    for index, found in worst_deflections(beam, combinations, span, origin, start, divisions) {
+      (value, offset) = worst_of(every_deflection(beam, combinations[index], span, start, places))
+      expect found.value.equals(value) and found.offset.equals(offset)
+    }
+  }
+}

@@ -2,14 +2,14 @@
 // along the beam. Shear needs no search, as it's straight from each point to the next.
 import big { Integer }
 import ./analysis { PointResult }
-import ./beam { Beam, CombinationSet, Combinations }
+import ./beam { Beam, Combination, CombinationSet, Combinations, Span }
 import ./effect { Effect }
 import ./envelope { Envelope }
 import ./points { Point, points_of }
 import ./quartic { Quartic }
 import ./ratio { Ratio, exact_quotient, lcm }
 import ./search { Stretch, Weights }
-import ./section { Place, Section, series_at }
+import ./section { Place, Section, Series, series_at, value_at }
 
 const millimeters_per_meter = 1000
 
@@ -31,15 +31,10 @@ pub fn missing_peaks(
 ) -> List<Point> {
   var moment = Peaks.among(rows, row => row.moment)
   var deflection = Peaks.among(rows, row => row.deflection)
-
-  // From each place where the load changes to the next, the curves are polynomials.
-  changes = points_of(beam.spans[span], 1)
-  for index in 1..changes.size {
-    gap = Gap.between(origin, changes[index - 1].offset, changes[index].offset) else continue
-    place = Place { span, offset: gap.first, side: :left }
-    series = series_at(beam, start, place, Ratio(1, millimeters_per_meter))
-    moment.search(gap, series.moment, combinations.for_forces)
-    deflection.search(gap, series.deflection, combinations.for_deflection)
+  for gap in gaps_of(beam.spans[span], origin) {
+    series = gap.series(beam, span, start)
+    moment.search(gap.curve(series.moment), combinations.for_forces)
+    deflection.search(gap.curve(series.deflection), combinations.for_deflection)
   }
 
   var missing = List<Point>()
@@ -50,6 +45,40 @@ pub fn missing_peaks(
   }
 
   missing
+}
+
+// Returns, for each combination by itself, the leftmost offset at which the span moves furthest, up
+// or down. `points` have to include each place where the load changes.
+pub fn furthest_offsets(
+  beam: Beam,
+  combinations: [Combination],
+  span: Size,
+  origin: Ratio,
+  start: Section,
+  points: [Point],
+) -> List<Ratio> {
+  claim result.size == combinations.size
+
+  // No movement is less than none, so this stands only if the left end is the answer.
+  var peaks = List.filled(combinations.size, Peak { offset: Ratio(0), severity: Ratio(0) })
+  for Point { offset, side, .. } in points {
+    effect = value_at(beam, start, Place { span, offset, side }, :deflection)
+    for index, combination in combinations {
+      here = Peaks.at(offset, Envelope.of(effect, [combination]))
+      peaks[index].consider(here.highest)
+      peaks[index].consider(here.lowest)
+    }
+  }
+
+  for gap in gaps_of(beam.spans[span], origin) {
+    curve = gap.curve(gap.series(beam, span, start).deflection)
+    for index, combination in combinations {
+      peaks[index].search(curve, [combination], 1)
+      peaks[index].search(curve, [combination], -1)
+    }
+  }
+
+  peaks.map(peak => peak.offset)
 }
 
 fn Peaks.among(rows: [PointResult], envelope_of: fn(PointResult) -> read Envelope) -> Peaks {
@@ -84,6 +113,22 @@ fn Peak.consider(edit self, other: Peak) {
 // The whole millimeters between two places: one at the offset `first`, and `steps` more after it.
 type Gap { first: Ratio, steps: Integer }
 
+// From each place where the load changes to the next, the curves are polynomials.
+fn gaps_of(span: Span, origin: Ratio) -> List<Gap> {
+  changes = points_of(span, 1)
+  var gaps = List<Gap>()
+  for index in 1..changes.size {
+    gaps.push(Gap.between(origin, changes[index - 1].offset, changes[index].offset) else continue)
+  }
+
+  gaps
+}
+
+fn Gap.series(self, beam: Beam, span: Size, start: Section) -> Series {
+  place = Place { span, offset: @first, side: :left }
+  series_at(beam, start, place, Ratio(1, millimeters_per_meter))
+}
+
 fn Gap.between(origin: Ratio, from: Ratio, to: Ratio) -> Gap? {
   scale = Ratio(millimeters_per_meter)
   first = origin.plus(from).times(scale).floor().add_int(1)
@@ -96,26 +141,35 @@ fn in_meters(millimeters: Integer) -> Ratio {
   Ratio { numerator: millimeters, denominator: Integer.from_int(millimeters_per_meter) }
 }
 
-// The search is in whole numbers, so the terms are put over one denominator, and the multipliers
-// over another.
-fn Peaks.search(edit self, gap: Gap, terms: [Effect; 5], combinations: Combinations) {
-  term_denominator = lcm(terms.map(term => term.denominator))
-  stretch = stretch_of(terms, term_denominator, copy gap.steps)
-  denominator = lcm(combinations.flat_map(each => [each.dead.denominator, each.live.denominator]))
-  scale = term_denominator.mul(denominator)
-  for direction in [1, -1] {
-    edit peak = if direction > 0 { @highest } else { @lowest }
-    weightings = combinations.map(combination => Weights {
-      dead: combination.dead.scaled(denominator).floor().mul_int(direction),
-      live: combination.live.scaled(denominator).floor().mul_int(direction),
-    })
+// One quantity along a gap. The search is in whole numbers, so the quantity is `stretch` over
+// `denominator`.
+type Curve { first: Ratio, stretch: Stretch, denominator: Integer }
 
-    summit = stretch.summit(weightings, peak.severity.scaled(scale).ceiling()) else continue
-    peak.consider(Peak {
-      offset: gap.first.plus(in_meters(summit.step)),
-      severity: Ratio { numerator: summit.height, denominator: copy scale },
-    })
-  }
+fn Gap.curve(self, terms: [Effect; 5]) -> Curve {
+  denominator = lcm(terms.map(term => term.denominator))
+  Curve { first: @first, stretch: stretch_of(terms, denominator, copy @steps), denominator }
+}
+
+fn Peaks.search(edit self, curve: Curve, combinations: Combinations) {
+  @highest.search(curve, combinations, 1)
+  @lowest.search(curve, combinations, -1)
+}
+
+// Considers the millimeter at which the quantity times `direction` is highest. The multipliers are
+// made whole by a denominator of their own.
+fn Peak.search(edit self, curve: Curve, combinations: Combinations, direction: Int) {
+  denominator = lcm(combinations.flat_map(each => [each.dead.denominator, each.live.denominator]))
+  scale = curve.denominator.mul(denominator)
+  weightings = combinations.map(combination => Weights {
+    dead: combination.dead.scaled(denominator).floor().mul_int(direction),
+    live: combination.live.scaled(denominator).floor().mul_int(direction),
+  })
+
+  summit = curve.stretch.summit(weightings, @severity.scaled(scale).ceiling()) else return
+  @consider(Peak {
+    offset: curve.first.plus(in_meters(summit.step)),
+    severity: Ratio { numerator: summit.height, denominator: scale },
+  })
 }
 
 // The terms' numerators, once they're over a denominator that's a multiple of all of theirs.

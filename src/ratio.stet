@@ -88,6 +88,12 @@ pub fn Ratio.negated(self) -> Ratio {
   Ratio { ..self, numerator: @numerator.neg() }
 }
 
+pub fn Ratio.abs(self) -> Ratio {
+  claim result.value() == @value().abs()
+
+  if @sign() < 0 { @negated() } else { self }
+}
+
 pub fn Ratio.plus(self, other: Ratio) -> Ratio {
   claim result.value() == @value().plus(other.value()) by { school_rules(self, other) }
 

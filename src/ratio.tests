@@ -9,6 +9,7 @@ test "arithmetic agrees with the school rules" (a: Top, b: Bottom, c: Top, d: Bo
   expect left.times(right).equals(Ratio(a * c, b * d))
   expect left.is_below(right) == (a * d < c * b)
   expect left.equals(right) == (a * d == c * b)
+  expect left.abs().equals(Ratio(a.abs(), b))
   expect left.floor() == Integer.from_int(a.floor_div(b))
   expect left.ceiling() == Integer.from_int(a.ceil_div(b))
   expect left.scaled(Integer.from_int(c)).equals(Ratio(a * c, b))

@@ -40,6 +40,10 @@ pub inline spec fn Rational.minus(self, other: Rational) -> Rational { @plus(oth
 
 pub inline spec fn Rational.over(self, divisor: Rational) -> Rational { @times(divisor.inverse()) }
 
+pub spec fn Rational.abs(self) -> Rational {
+  if @is_below(whole(0)) { @negated() } else { self }
+}
+
 pub spec fn Rational.is_below(self, other: Rational) -> Bool {
   opaque
   @top * other.bottom < other.top * @bottom
