@@ -5,6 +5,7 @@ import ./balance { Balance }
 import ./beam { Beam, Combination, CombinationSet, Combinations }
 import ./effect { Effect }
 import ./envelope { Envelope, Extreme }
+import ./limits { Check, Limit, are_true_worsts, check_bays, limited_combinations }
 import ./loading { Loading, all_live_alone, dead_alone, loading_of }
 import ./peaks { furthest_offsets, missing_peaks }
 import ./points { Divisions, Point, points_of }
@@ -42,6 +43,7 @@ pub type Analysis {
   pub readonly spans: List<List<PointResult>>,
   pub readonly supports: List<SupportResult>,
   pub readonly total_load: Unfactored,
+  pub readonly checks: List<Check>,
 }
   // Under any loading, `answer` is the one solution of beam theory that the supports allow.
   claim every loading: Loading { is_only_solution(@beam, loading, answer(@beam, loading)) }
@@ -58,6 +60,9 @@ pub type Analysis {
   claim every loading: Loading { is_balanced(@beam, loading, answer(@beam, loading)) }
   claim @total_load.dead.value() == total_weight(@beam, dead_alone())
   claim @total_load.live.value() == total_weight(@beam, all_live_alone())
+
+  // Each limit is checked against a deflection that its own combination really gives in that bay.
+  claim every check in @checks { check.is_true_of(@beam) }
 
 pub spec fn total_weight(beam: Beam, loading: Loading) -> Rational {
   net_of_loads(beam, loading, beam.spans.size).force.negated()
@@ -156,13 +161,20 @@ pub spec fn real_supports(beam: Beam, count: Int) -> [Int] {
   range_list(0, count).filter(support => beam.supports.get(support) is not some(:free))
 }
 
-pub fn analyze(beam: Beam, combinations: CombinationSet, divisions: Divisions) -> Analysis {
+pub fn analyze(
+  beam: Beam,
+  combinations: CombinationSet,
+  divisions: Divisions,
+  limits: [Limit] = [],
+) -> Analysis {
   claim result.beam == beam and result.combinations == combinations
 
   positions = beam.support_positions()
   var balance = Balance.of_loads(beam)
   total_load = unfactored(balance.force.times(Ratio(-1)))
 
+  limited = limited_combinations(limits)
+  var worsts = List<List<Deflection>>()
   var spans = List<List<PointResult>>(), supports = List<SupportResult>(), previous_end = Section {}
   for span in 0..beam.spans.size {
     invariant is_arriving(previous_end, beam, span), solver.is_solvable_up_to(beam, span)
@@ -170,6 +182,7 @@ pub fn analyze(beam: Beam, combinations: CombinationSet, divisions: Divisions) -
     invariant every done, results in spans { are_true_of_span(results, beam, combinations, done) }
     invariant are_first_supports(supports, beam, combinations.for_forces, span)
     invariant has_first_supports(balance, beam, span)
+    invariant worsts.size == span, are_true_worsts(worsts, beam, limited)
 
     start = solver.start_of_span(beam, span, previous_end)
     if Reaction.at(beam, span, previous_end, start) is some(reaction) {
@@ -178,6 +191,7 @@ pub fn analyze(beam: Beam, combinations: CombinationSet, divisions: Divisions) -
     }
 
     spans.push(span_rows(beam, combinations, span, positions[span], start, divisions))
+    worsts.push(worst_deflections(beam, limited, span, positions[span], start, divisions))
     previous_end = cross_span(beam, span, start)
   }
 
@@ -189,7 +203,8 @@ pub fn analyze(beam: Beam, combinations: CombinationSet, divisions: Divisions) -
 
   if not balance.is_exact() { panic("the support forces don't balance the loads") }
   proof has_one_solution(beam)
-  Analysis { beam, combinations, spans, supports, total_load }
+  checks = check_bays(beam, limits, limited, worsts)
+  Analysis { beam, combinations, spans, supports, total_load, checks }
 }
 
 pub spec fn ever_pulls_down(beam: Beam, combinations: [Combination], support: Int) -> Bool {

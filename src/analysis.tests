@@ -295,3 +295,34 @@ test "a span's worst deflections are what trying every arrangement at every mill
     }
   }
 }
+
+test "each bay is checked against each limit, under that limit's own combination" {
+  problem = beam_file.parse("""
+    support free
+    span 1 EI 1000
+    live point 3 at 0
+    support free
+    span 1 EI 1000
+    support fixed
+    span 1 EI 1000
+    dead point 3 at 1
+    support free
+    combination U dead 9 live 9
+    service D dead 1
+    service Q live -1
+    """)
+  limits = [2, 1, 2].map(index => {
+    Limit {
+      combination: problem.combinations.all[index],
+      allowance: :span_over(Ratio(500)),
+      text: "",
+    }
+  })
+
+  checks = analyze(problem.beam, problem.combinations, 1, limits).checks
+  expect checks.map(check => check.bay.left) == [0, 0, 0, 2, 2, 2]
+  expect checks.map(check => check.limit) == limits + limits
+  expect checks.map(check => check.worst.value.to_fixed(3))
+    == ["-0.008", "0.000", "-0.008", "0.000", "0.001", "0.000"]  // PL³ / 3EI
+  expect checks.map(check => check.worst.position.to_fixed(0)) == ["0", "0", "0", "2", "3", "2"]
+}
