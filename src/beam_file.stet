@@ -1,10 +1,11 @@
 // Reads the file that describes a beam, from its left end to its right. README.md gives the layout.
 import unicode
 import ./beam { Beam, Combination, CombinationSet, Load, Positive, Span, Use }
+import ./limits { Allowance, Limit }
 import ./ratio { Ratio }
 import ./supports { Support }
 
-pub data Problem { beam: Beam, combinations: CombinationSet }
+pub data Problem { beam: Beam, combinations: CombinationSet, limits: List<Limit> }
 
 // `line` is none if the mistake is something that the whole file lacks.
 pub data Mistake { line: Int?, message: Text }
@@ -18,7 +19,7 @@ pub fn parse(file: [u8]) -> Problem {
     draft.add_line(words_of(bytes)) catch e { fail Mistake { line: index + 1, message: e.message } }
   }
 
-  Draft { spans, supports, combinations, .. } = take draft
+  Draft { spans, supports, combinations, limits, .. } = take draft
   if spans.is_empty() { fail mistake("there are no spans") }
   if supports.size != spans.size + 1 {
     fail mistake("the last span needs a support after it, which is `support free` for an overhang")
@@ -29,7 +30,7 @@ pub fn parse(file: [u8]) -> Problem {
     fail mistake("there are {found}. Add one, such as `combination ULS dead 1.35 live 1.5`")
   }
 
-  Problem { beam: Beam(spans, supports), combinations: set }
+  Problem { beam: Beam(spans, supports), combinations: set, limits }
 }
 
 fn mistake(message: Str) -> Mistake { Mistake { line: none, message } }
@@ -55,7 +56,8 @@ type Draft {
   spans: List<Span> = [],
   supports: List<Support> = [],
   combinations: List<Combination> = [],
-  visible_names: Set<Text> = Set(),
+  by_visible_name: Map<Text, Size> = Map(),
+  limits: List<Limit> = [],
 }
 
 fn Draft.add_line(edit self, words: [Str]) {
@@ -66,8 +68,9 @@ fn Draft.add_line(edit self, words: [Str]) {
     "dead" | "live" => @add_load(keyword == "live", words[1..])
     "combination" => @add_combination(keyword, :strength, words[1..])
     "service" => @add_combination(keyword, :service, words[1..])
+    "limit" => @add_limit(words[1..])
     else => fail mistake(
-      "expected support, span, dead, live, combination or service, but found `{keyword}`"
+      "expected support, span, dead, live, combination, service or limit, but found `{keyword}`"
     )
   }
 }
@@ -89,7 +92,10 @@ fn Draft.add_span(edit self, words: [Str]) {
     fail mistake("a span needs a support before it, which is `support free` if nothing holds it")
   }
 
-  @spans.push(Span { length: positive("length", length), stiffness: positive("EI", stiffness) })
+  @spans.push(Span {
+    length: positive("a span's length", length),
+    stiffness: positive("a span's EI", stiffness),
+  })
 }
 
 fn Draft.add_load(edit self, is_live: Bool, words: [Str]) {
@@ -132,11 +138,31 @@ fn Draft.add_combination(edit self, keyword: Str, use: Use, words: [Str]) {
 
   name = visible_form(combination.name)
   if name.is_empty() { fail mistake("a combination's name can't be invisible") }
-  if not @visible_names.add(name) {
+  if @by_visible_name.has(name) {
     fail mistake("there's already a combination named `{combination.name}`")
   }
 
+  @by_visible_name[name] = @combinations.size
   @combinations.push(Combination { ..combination, use })
+}
+
+fn Draft.add_limit(edit self, words: [Str]) {
+  allowance = match words {
+    [_, size, "mm"] => Allowance.millimeters(positive("a limit", size))
+    [_, share] if share.strip_prefix("span/") is some(divisor) =>
+      Allowance.span_over(positive("the N of span/N", divisor))
+    else => fail mistake("expected `limit NAME span/N` or `limit NAME D mm`")
+  }
+
+  name = words[0]
+  index = @by_visible_name.get(visible_form(name))
+    else fail mistake("there's no service combination named `{name}` on an earlier line")
+  combination = @combinations[index]
+  if combination.use != :service {
+    fail mistake("`{name}` is for strength. A limit needs a combination from a `service` line")
+  }
+
+  @limits.push(Limit { combination, allowance, text: words[1..].join(" ") })
 }
 
 // What a reader of the report sees of a name.
@@ -154,7 +180,7 @@ fn number(word: Str) -> Ratio {
 }
 
 fn positive(what: Str, word: Str) -> Positive {
-  Positive.of(number(word)) else fail mistake("a span's {what} must be more than 0")
+  Positive.of(number(word)) else fail mistake("{what} must be more than 0")
 }
 
 fn distance(word: Str, length: Ratio) -> Ratio {

@@ -16,6 +16,8 @@ const sample = """
   combination 1.4D dead 1.4
   combination L live 1
   service SLS dead 1 live 0.7
+  limit SLS span/2.5e2
+  limit SLS 12.50   mm
   """
 
 test "every kind of line is read" {
@@ -40,6 +42,12 @@ test "every kind of line is read" {
     Combination { name: "1.4D", dead: Ratio(7, 5), live: Ratio(0) },
     Combination { name: "L", dead: Ratio(0), live: Ratio(1) },
     Combination { name: "SLS", dead: Ratio(1), live: Ratio(7, 10), use: :service },
+  ]
+
+  combination = problem.combinations.all[4]
+  expect problem.limits == [
+    Limit { combination, allowance: :span_over(Ratio(250)), text: "span/2.5e2" },
+    Limit { combination, allowance: :millimeters(Ratio(25, 2)), text: "12.50 mm" },
   ]
 }
 
@@ -90,6 +98,36 @@ test "a service line has the forms of a combination line" {
   combinations = parse("service A {form}\ncombination B {form}\n{sample}").combinations.all
   expect combinations[0] == Combination { ..combinations[1], name: "A", use: :service }
   expect_mistake("live 0.7", "dead 0.7", 15, "expected `service NAME")
+}
+
+test "a limit is span/N or D mm, with a number above zero" {
+  for wrong in ["span/0", "span/-250"] { expect_mistake("span/2.5e2", wrong, 16, "more than 0") }
+  for wrong in ["0", "-3", "-0.0"] { expect_mistake("12.50", wrong, 17, "more than 0") }
+  for wrong in ["span/", "span/L", "span/2/3", "span/250 mm"] {
+    expect_mistake("span/2.5e2", wrong, 16, "expected a number")
+  }
+
+  for wrong in ["", "250", "L/250", "Span/250", "span / 250", "span/ 250", "3mm", "3 cm", "3 MM"] {
+    expect_mistake("span/2.5e2", wrong, 16, "expected `limit NAME")
+  }
+}
+
+test "a limit names a service combination from an earlier line" {
+  expect_mistake("limit SLS span", "limit ULS span", 16, "`ULS` is for strength")
+  expect_mistake("limit SLS span", "limit sls span", 16, "no service combination named `sls`")
+  expect_mistake("service SLS", "limit SLS 1 mm\nservice SLS", 15, "on an earlier line")
+}
+
+test "it finds that name whatever is invisible in it, and however an accent was typed" {
+  lines = "\nservice \u{e9}t\u{e9} live 1\nlimit e\u{301}t\u{200e}e\u{301} 1 mm"
+  expect parse(sample + lines).limits[2].combination.name == "\u{e9}t\u{e9}"
+}
+
+test "a service line and its limit can stand anywhere, even among a span's loads" {
+  lines = sample.lines()
+  at = each(0..lines.size)
+  problem = parse((lines[..at] + ["service A live 1", "limit A 1 mm"] + lines[at..]).join("\n"))
+  expect problem.beam == parse(sample).beam and problem.limits.size == 3
 }
 
 fn accepts_names(names: [Str]) -> Bool {

@@ -20,8 +20,24 @@ import ./supports { Instability }
 //     live point 20 at 2.5
 //   support roller
 //   combination ULS dead 1.35 live 1.5
+//   service SLS dead 1 live 1
+//   limit SLS span/250
+//   limit SLS 20 mm
 //
 // A support is pin, roller, fixed or free. Give - as FILE to read standard input.
+//
+// A file needs a combination line. A service line is written in the same way, with a name of its
+// own. If there are any, deflections come from the service combinations alone, and shear, moment,
+// support forces and uplift from the others alone.
+//
+// `limit NAME span/N` or `limit NAME D mm` names a service combination from an earlier line. Each
+// limit is checked on every bay: the spans from one support that isn't free to the next, or an
+// overhang. span/N allows the bay's length over N, or twice that for an overhang. D mm allows D.
+//
+// The Deflection limits table has each bay's worst deflection, up or down, under that combination
+// and every arrangement, at its points and every whole millimeter. `used` is its size over what's
+// allowed, rounded up. If any row FAILS, the table ends with a factor to multiply every EI by to
+// meet all limits, the whole report is still printed, and the exit code is 4.
 data Options {
   file: cli.FileOrDash,
   divisions: Divisions = 10,  // report at the ends of N equal parts of each span
@@ -34,6 +50,7 @@ table Failure | exit_code: u8 {
   bad_beam    | 1
   unreadable  | 2
   lost_output | 3
+  over_limit  | 4
 }
 
 fn complain(failure: Failure, message: Str) -> u8 {
@@ -63,9 +80,9 @@ fn main() -> u8 {
     })
   }
 
-  analysis = analyze(problem.beam, problem.combinations, options.divisions)
+  analysis = analyze(problem.beam, problem.combinations, options.divisions, problem.limits)
   report = Report { analysis, decimals: options.decimals }
   io.write_stdout(report.text()) catch e { return complain(:lost_output, "output was lost: {e}") }
 
-  0
+  if analysis.checks.all(check => check.is_met()) { 0 } else { Failure.over_limit.exit_code }
 }

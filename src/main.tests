@@ -169,6 +169,36 @@ test "the owner's examples give the owner's reports" with scenarios {
     == CommandResult { stdout: report_file("{name}.txt") }
 }
 
+test "so do those with limits, which exit with 4 if one fails" with scenarios {
+  (name, arguments, exit_code) = each(
+    ("one_limit_fails", "- --divisions 2", 4),
+    ("floor_with_limits", "- --divisions 1", 0),
+    ("bays_with_joints", "- --divisions 1 --decimals 1", 4),
+    ("right_at_the_limit", "- --divisions 1 --decimals 0", 4),
+    ("tied_deflections", "- --divisions 1", 0),
+  )
+
+  expect run(arguments, report_file("{name}.beam"))
+    == CommandResult { exit_code: u8(exit_code), stdout: report_file("{name}.txt") }
+}
+
+test "a mistake in a limit gets its line and no results" with scenarios {
+  file = report_file("one_limit_fails.beam").cut_text("service Q").0
+  expect run("-", "{file}limit ULS span/250\n") == refused(
+    1,
+    "line 8: `ULS` is for strength. A limit needs a combination from a `service` line",
+  )
+  expect run("-", "{file}limit SLS span/250\nlimit SLS span/0\n")
+    == refused(1, "line 9: the N of span/N must be more than 0")
+}
+
+test "the help describes service combinations and limits" with scenarios {
+  help = run("--help", "").stdout
+  for words in ["service SLS", "limit NAME span/N", "limit NAME D mm", "bay", "exit code is 4"] {
+    expect help.contains(words)
+  }
+}
+
 const uplift = "Uplift: these results apply only if these supports can pull down:"
 
 test "supports that have to pull down are named right under the support forces" with scenarios {

@@ -3,6 +3,7 @@ import unicode { Align, format_table }
 import ./analysis { Analysis, PointResult }
 import ./beam { Combination, CombinationSet }
 import ./envelope { Envelope, Extreme }
+import ./limits { Check, needed_factor }
 import ./ratio { Ratio, max_exponent }
 import ./span_list
 
@@ -33,7 +34,9 @@ fn Measure.counted(self, combinations: CombinationSet) -> [Combination] {
 pub data Report { analysis: read Analysis, decimals: Decimals }
 
 pub fn Report.text(self) -> Text {
-  var blocks: List<Text> = [@multipliers(), @peaks(), @support_forces()]
+  var blocks: List<Text> = [@multipliers(), @peaks()]
+  if not @analysis.checks.is_empty() { blocks.push(@limits()) }
+  blocks.push(@support_forces())
   if @analysis.supports.any(support => support.moment is not none) {
     blocks.push(@support_moments())
   }
@@ -95,6 +98,33 @@ fn Report.peak(self, measure: Measure, is_highest: Bool) -> List<Text> {
     "{peak_span + 1}",
     @position(result),
   ] + cause(extreme, measure.counted(@analysis.combinations))
+}
+
+const limit_headings: List<Text> = [
+  "spans", "combination", "limit", "allowed", "worst", "x (m)", "loaded spans", "used", "result",
+]
+
+fn Report.limits(self) -> Text {
+  rows = [limit_headings] + @analysis.checks.map(check => @limit_row(check))
+  alignments: List<Align> = [:left, :left, :left, :right, :right, :right, :left, :right]
+  titled("Deflection limits (mm)", rows, alignments) + match needed_factor(@analysis.checks) {
+    some(factor) => "To meet all limits, multiply every EI by {factor.to_fixed(3)}.\n"
+    none => "All limits are met.\n"
+  }
+}
+
+fn Report.limit_row(self, check: Check) -> List<Text> {
+  [
+    span_list.describe(List.filled_by(check.bay.right, span => span >= check.bay.left)),
+    check.limit.combination.name,
+    check.limit.text,
+    @number(check.allowed(), Measure.deflection.scale),
+    @number(check.worst.value, Measure.deflection.scale),
+    @label(check.worst.position),
+    span_list.describe(check.worst.loaded),
+    check.used().to_fixed(3),
+    if check.is_met() { "ok" } else { "FAILS" },
+  ]
 }
 
 const envelope_headings: List<Text> = [

@@ -1,0 +1,19 @@
+support pin
+span 6 EI 42000
+  dead uniform 12
+  live uniform 8
+support roller
+span 7.5 EI 42000
+  dead uniform 12
+  live uniform 8
+support roller
+span 2 EI 42000
+  dead uniform 9
+  live uniform 10
+support free
+combination ULS dead 1.35 live 1.5
+service SLS dead 1 live 1
+combination relief dead 1 live 1.5
+service Q live 1
+limit SLS span/250
+limit Q span/360
