@@ -14,6 +14,10 @@ pub table Mesh | divisions: Int {
 
 type Named { name: Text, pair: Multipliers, is_service: Bool }
 
+// Each service combination has a limit of span/`divisor`, and one of `millimeters`.
+pub data Limits { divisor: LimitNumber, millimeters: LimitNumber }
+pub type LimitNumber = Int where 1 <= it <= 500
+
 // The model's solutions for the dead load alone, and for each span's live load alone. It adds them
 // up, and doesn't try each pattern, so that it can follow a long beam.
 pub type Expected {
@@ -22,6 +26,7 @@ pub type Expected {
   mesh: Mesh,
   dead: Solution,
   live: List<Solution>,
+  limits: Limits? = none,
 }
 
 // Returns none for an unstable beam. The combinations are named c0, c1 and so on.
@@ -48,6 +53,8 @@ pub fn Expected.with_service(take self, pairs: [Multipliers]) -> Expected {
   expected
 }
 
+pub fn Expected.with_limits(take self, limits: Limits) -> Expected { Expected { ..self, limits } }
+
 fn Expected.has_service(self) -> Bool { @combinations.any(named => named.is_service) }
 
 // The same beam, under some of its combinations.
@@ -62,6 +69,9 @@ pub fn Expected.file(self) -> Text {
   for Named { name, pair, is_service } in @combinations {
     keyword = if is_service { "service" } else { "combination" }
     file.add("{keyword} {name} dead {tenths(pair.dead)} live {tenths(pair.live)}\n")
+    if is_service and @limits is some(limits) {
+      file.add("limit {name} span/{limits.divisor}\nlimit {name} {limits.millimeters} mm\n")
+    }
   }
 
   file
@@ -73,6 +83,7 @@ pub fn Expected.check(self, report: Str) {
   var tables = read_tables(report)
   strength = @under(named => not named.is_service)
   service = @under(named => named.is_service or not @has_service())
+  if @limits is some(limits) { service.check_limits(tables.remove(2), limits) }
   if @sketch.supports().has(:fixed) { strength.check_support_moments(tables.remove(3)) }
   [combinations, peaks, forces, balance, shear, moment, deflection] =
     tables else panic("a table is missing, or there's one too many")
@@ -287,4 +298,89 @@ fn check_peak(cells: [Text], along: Table, which: Str) {
   )
   peak = read_number(cells[3])
   expect along.rows.all(row => direction * read_number(row[at]) <= direction * peak)
+}
+
+// Each bay's spans, numbered from 1.
+fn Expected.bays(self) -> List<List<Int>> {
+  var bays: List<List<Int>> = [[]]
+  for index, span in @sketch.spans {
+    bays[bays.size - 1].push(index + 1)
+    if span.end != :free { bays.push([]) }
+  }
+
+  bays.filter(spans => not spans.is_empty())
+}
+
+// After the rows comes a closing sentence.
+fn Expected.check_limits(self, printed: Table, limits: Limits) {
+  var row = 0, factor = 0.0
+  for bay in @bays() {
+    (left, right) = (bay[0] - 1, bay[bay.size - 1])
+    is_overhang = @sketch.supports()[left] == :free or @sketch.supports()[right] == :free
+    length = (@left_end(right) - @left_end(left)) * if is_overhang { 2000.0 } else { 1000.0 }
+    for named in @combinations {
+      alone = @under(each => each.name == named.name)
+      size = 1000.0 * alone.largest_deflection(left, right)
+      for (words, allowed) in [
+        ("span/{limits.divisor}", length / F64(limits.divisor)),
+        ("{limits.millimeters} mm", F64(limits.millimeters)),
+      ] {
+        cells = printed.rows[row]
+        expect read_spans(cells[0]) == bay and cells[1] == named.name
+        expect cells[2..cells.size - 6].join(" ") == words
+        alone.check_limit(cells.last_items(6), left, right, allowed, size)
+        factor = max(factor, read_number(cells[cells.size - 2]))
+        row += 1
+      }
+    }
+  }
+
+  expect printed.rows.size == row + 1
+  expect printed.rows[row].join(" ")
+    == if factor > 1.0 {
+      "To meet all limits, multiply every EI by {factor.to_fixed(3)}."
+    } else {
+      "All limits are met."
+    }
+}
+
+// At every millimeter from support `left` to support `right`.
+fn Expected.largest_deflection(self, left: Int, right: Int) -> F64 {
+  var largest = 0.0
+  for span in left..right {
+    for millimeters in 0..=1000 * @sketch.spans[span].length {
+      spot = Spot { span, offset: F64(millimeters) / 1000.0, is_right: millimeters == 0 }
+      for direction in [1.0, -1.0] {
+        largest =
+          max(largest, @furthest(solution => @sketch.cut(solution, spot).deflection, direction))
+      }
+    }
+  }
+
+  largest
+}
+
+// The cells are those from `allowed` on. `allowed` and `size` are in mm.
+fn Expected.check_limit(self, cells: [Text], left: Int, right: Int, allowed: F64, size: F64) {
+  [printed_allowed, worst, x, used] =
+    [0, 1, 2, 4].map(at => read_number(cells[at])) else panic("there are four")
+  expect is_close(printed_allowed, allowed) and is_close(worst.abs() / 1000.0, size / 1000.0)
+
+  // The named spans give that deflection at that x.
+  expect @left_end(left) <= x <= @left_end(right)
+  var span = left
+  while x > @left_end(span + 1) { span += 1 }
+  spot = Spot { span, offset: x - @left_end(span), is_right: x == @left_end(span) }
+  pair = @combinations[0].pair
+  var named = tenths(pair.dead) * @sketch.cut(@dead, spot).deflection
+  for loaded in read_spans(cells[3]) {
+    named += tenths(pair.live) * @sketch.cut(@live[loaded - 1], spot).deflection
+  }
+
+  expect is_close(named, worst / 1000.0)
+
+  // Floats can't tell which way an exact thousandth rounds, so limits.tests has cases of those.
+  share = worst.abs() / allowed
+  expect used - 0.001 - 1e-6 < share < used + 1e-6
+  expect cells[5] == if used <= 1.0 { "ok" } else { "FAILS" }
 }

@@ -1,6 +1,6 @@
 // These tests run the real main on a simulated machine.
 import server/scenarios { CommandResult, run_command }
-import ./expected { Expected, Mesh, Multipliers }
+import ./expected { Expected, Limits, Mesh, Multipliers }
 import ./model { ShortSketch, Sketch, SketchLoad, SketchSpan, long_sketch }
 import ./printed { read_number, read_tables }
 
@@ -248,7 +248,8 @@ test "uplift is listed as loaded spans are, and free supports count in the numbe
 
 fn expect_report(expected: Expected) {
   result = run(expected.arguments(), expected.file())
-  expect result.exit_code == 0 and result.stderr == ""
+  expect result.exit_code == if result.stdout.contains("FAILS") { 4 } else { 0 }
+  expect result.stderr == ""
   expected.check(result.stdout)
 }
 
@@ -296,6 +297,91 @@ test "so it is with service combinations among the others" (
 ) with scenarios {
   expected = Expected.of(long_sketch(3, seed), combinations, mesh) else panic("it's stable")
   expect_report(expected.with_service(service))
+}
+
+test "so it is with limits on those" (
+  sketch: ShortSketch,
+  service: [Multipliers; 2],
+  limits: Limits,
+  mesh: Mesh,
+) with scenarios {
+  set_time_limit(120s)
+  expected = Expected.of(sketch, [Multipliers { dead: 14, live: 16 }], mesh) else return
+  expect_report(expected.with_service(service).with_limits(limits))
+}
+
+test "and when every span has both types of load" (seed: u64, limits: Limits) with scenarios {
+  set_time_limit(120s)
+  expected = Expected.of(long_sketch(5, seed), [Multipliers { dead: 14, live: 16 }], :ends)
+    else panic("it's stable")
+  service = [Multipliers { dead: 10, live: 10 }, Multipliers { dead: 2, live: -7 }]
+  expect_report(expected.with_service(service).with_limits(limits))
+}
+
+// The same file, with every EI multiplied by a number of thousandths. A sketch's EIs are whole.
+fn stiffened(file: Str, thousandths: Int) -> Text {
+  lines = file.lines().map(line => match line.cut_text(" EI ") {
+    (before, some(stiffness)) =>
+      "{before} EI {(stiffness.to_int() else panic("it's whole")) * thousandths}e-3"
+    else => "{line}"
+  })
+
+  lines.join("\n")
+}
+
+test "the printed factor meets all limits, and one that's a thousandth less doesn't" (
+  seed: u64,
+  limits: Limits,
+  divisions: FewDivisions,
+) with scenarios {
+  file = long_sketch(4, seed).file() + """
+    combination U dead 1
+    service S dead 1 live 1
+    service Q live 0.7
+    limit S span/{limits.divisor}
+    limit Q {limits.millimeters}e-2 mm
+    """
+  arguments = "- --divisions {divisions} --decimals 0"
+  result = run(arguments, file)
+  if result.exit_code == 0 { return }
+
+  sentence = read_tables(result.stdout)[2].rows.last() else panic("the table has rows")
+  factor = sentence[sentence.size - 1].replace(".", "").to_int() else panic("it's a number")
+  expect run(arguments, stiffened(file, factor)).exit_code == 0
+  expect run(arguments, stiffened(file, factor - 1)).exit_code == 4
+}
+
+// Returns each row of the limits table from `worst` on, without the closing sentence.
+fn worsts(arguments: Str, file: Str) -> List<Text> {
+  rows = read_tables(run(arguments, file).stdout)[2].rows
+  rows[..rows.size - 1].map(cells => cells.last_items(5).join(" "))
+}
+
+// The span is 3 mm long, and 5wL⁴/384EI is 1 mm at its middle. That's between two millimeters.
+test "a span's points count for a limit, even off the millimeter" with scenarios {
+  span = "span 0.003 EI 405e-9\ndead uniform 384"
+  file = "support pin\n{span}\nsupport pin\ncombination U dead 1\nservice S dead 1\nlimit S 0.9 mm"
+  expect worsts("- --divisions 1 --decimals 4", file) == ["0.8691 0.0010 none 0.966 ok"]
+  expect worsts("- --divisions 2 --decimals 4", file) == ["1.0000 0.0015 none 1.112 FAILS"]
+}
+
+// Opposite loads on the two halves give opposite deflections at the quarter points.
+test "in a tie the leftmost deflection is the worst, even if it's upward" with scenarios {
+  middle = each(
+    "from 0 to 2\ndead uniform 10 from 2 to 4",
+    "\nsupport free\nspan 2 EI 1000\ndead uniform 10",
+  )
+  length = if middle.contains("free") { 2 } else { 4 }
+  beam = "support pin\nspan {length} EI 1000\ndead uniform -10 {middle}\nsupport pin"
+  expect worsts("-", "{beam}\ncombination U dead 1\nservice S dead 1\nlimit S 10 mm")
+    == ["-2.083 1.000 none 0.209 ok"]
+}
+
+test "limits change nothing in the other tables" (seed: u64) with scenarios {
+  file = long_sketch(3, seed).file() + "combination U dead 1\nservice S dead 2\nservice Q live 1\n"
+  var blocks = run("-", "{file}limit Q 1 mm").stdout.split_text("\n\n").map(block => "{block}")
+  expect blocks.remove(2).starts_with("Deflection limits")
+  expect blocks.join("\n\n") == run("-", file).stdout
 }
 
 const cantilever =
