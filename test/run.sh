@@ -52,6 +52,18 @@ awk 'BEGIN {
 }' > hundred.beam
 run 0 timeout 10 "$PROGRAM" hundred.beam
 
+# Three limits add about half as much again.
+cat >> hundred.beam <<END
+service SLS dead 1 live 1
+service Q live 1
+service creep dead 3 live 1.6
+limit SLS span/250
+limit Q 3 mm
+limit creep span/200
+END
+run 4 timeout 15 "$PROGRAM" hundred.beam
+[ "$(grep -cE '  (ok|FAILS)$' out)" = 300 ]
+
 # No search could walk along these spans. The overhang's highest moment is zero all the way, and the
 # first span's is wL²/8, at its middle.
 cat > long.beam <<END
@@ -67,6 +79,12 @@ END
 run 0 timeout 10 "$PROGRAM" long.beam --divisions 1
 has out "$(printf 'Moment (kNm) highest 1%060d.000 1 1%030d.000 L 1' 0 0)"
 
+# Nor could one for a limit. The span's worst is 5wL⁴/384EI, and `idle` is level all the way.
+printf 'service Q live 1\nservice idle live 0\nlimit Q 500 mm\nlimit idle 1 mm\n' >> long.beam
+run 4 timeout 10 "$PROGRAM" long.beam --divisions 1
+has out "$(printf '1 Q 500 mm 500.000 416.667 1%030d.000 1 0.834 ok' 0)"
+has out "$(printf '2 idle 1 mm 1.000 0.000 2%030d.000 none 0.000 ok' 0)"
+
 printf 'support pin\nspan 4 EI 1\nsupport free\ncombination D dead 1\n' > unstable.beam
 run 1 "$PROGRAM" unstable.beam
 has err 'pivot freely about support 1'
@@ -80,4 +98,7 @@ printf 'support fixed\nspan 4 EI 1\nsupport free\ncombination D dead 1\n' > smal
 if [ -w /dev/full ]; then
   run 3 sh -c '"$PROGRAM" small.beam > /dev/full'
   has err 'output was lost'
+
+  # Lost output outranks a limit that fails.
+  run 3 sh -c '"$PROGRAM" long.beam --divisions 1 > /dev/full'
 fi
