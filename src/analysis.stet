@@ -326,7 +326,9 @@ fn deflection_at(
   claim result.span == span and result.is_true_of(beam, combination)
 
   place = Place { span, offset, side: :left }
-  Envelope { highest, lowest } = envelope_at(beam, [combination], start, place, :deflection)
+  envelope = envelope_at(beam, [combination], start, place, :deflection)
+  proof larger_end_is_furthest(envelope, beam, combination, :inside(place.cut(), :deflection))
+  Envelope { highest, lowest } = envelope
   Extreme { value, loaded, .. } = if highest.value.abs().is_below(lowest.value.abs()) {
     lowest
   } else {

@@ -30,6 +30,12 @@ pub fn bays_of(beam: Beam) -> List<Bay> {
   positions = beam.support_positions()
   var bays = List<Bay>(), left = 0
   for span in 0..beam.spans.size {
+    invariant every bay in bays { bay.is_of(beam) }
+    invariant 0 <= left <= span, reach(bays, left)
+    invariant left == 0 or left == beam.spans.size or beam.supports[left] != :free
+    invariant every joint in left + 1..=span { beam.supports[joint] == :free }
+    invariant span < beam.spans.size or left == span
+
     right = span + 1
     is_held = beam.supports[right].stops_deflection
     if not is_held and right < beam.spans.size { continue }

@@ -1,5 +1,4 @@
 // Limits on deflection, and whether each bay meets them. Deflections are in m.
-import big { Integer }
 import ./analysis { Deflection }
 import ./bays { Bay, bays_of }
 import ./beam { Beam, Combination, Positive }
@@ -89,6 +88,7 @@ pub spec fn Check.allows(self) -> Rational {
 // Whether the worst deflection is at most `factor` times what's allowed. Multiplying every EI by a
 // factor divides every deflection by it.
 pub spec fn Check.is_within(self, factor: Rational) -> Bool {
+  opaque
   not @allows().times(factor).is_below(@worst.value.value().abs())
 }
 
@@ -111,12 +111,26 @@ pub fn Check.is_met(self) -> Bool {
 // The worst's size over what's allowed, rounded up to thousandths.
 pub fn Check.used(self) -> Ratio {
   claim result.denominator.value() == 1000
-  claim @is_within(result.value())
+  claim every factor: Rational {
+    if not factor.is_below(result.value()) { @is_within(factor) }
+  }
+
   claim not @is_within(fraction(result.numerator.value() - 1, 1000))
 
-  thousand = Integer.from_int(1000)
   share = @worst.value.abs().over(@allowed())
-  Ratio { numerator: share.scaled(thousand).ceiling(), denominator: thousand }
+  prove every factor: Rational { @is_within(factor) == not factor.is_below(share.value()) } by {
+    rational.compare_with_quotient(@worst.value.value().abs(), @allows(), factor)
+    unfold @is_within(factor)
+  }
+
+  used = share.up_to_thousandths()
+  prove every factor: Rational {
+    if not factor.is_below(used.value()) { not factor.is_below(share.value()) }
+  } by {
+    rational.order_is_transitive(share.value(), used.value(), factor)
+  }
+
+  used
 }
 
 // What to multiply every EI by to meet all the limits, or none if they're met already.
@@ -129,8 +143,25 @@ pub fn needed_factor(checks: [Check]) -> Ratio? {
   if checks.all(check => check.is_met()) { return none }
 
   var factor = Ratio(0)
-  for check in checks {
+  for done, check in checks {
+    invariant every larger: Rational {
+      if not larger.is_below(factor.value()) {
+        every each in checks[..done] { each.is_within(larger) }
+      }
+    }
+
     used = check.used()
+    prove every larger: Rational {
+      if factor.value().is_below(used.value()) {
+        larger.is_below(used.value()) or not larger.is_below(factor.value())
+      } else {
+        larger.is_below(factor.value()) or not larger.is_below(used.value())
+      }
+    } by {
+      rational.order_is_transitive(factor.value(), used.value(), larger)
+      rational.order_is_transitive(used.value(), factor.value(), larger)
+    }
+
     if factor.is_below(used) { factor = used }
   }
 

@@ -89,7 +89,10 @@ pub fn Ratio.negated(self) -> Ratio {
 }
 
 pub fn Ratio.abs(self) -> Ratio {
-  claim result.value() == @value().abs()
+  claim result.value() == @value().abs() by {
+    rational.compare_fractions(@numerator.value(), @denominator.value(), 0, 1)
+    unfold @value().abs()
+  }
 
   if @sign() < 0 { @negated() } else { self }
 }
@@ -145,6 +148,25 @@ pub fn Ratio.floor(self) -> Integer {
 }
 
 pub fn Ratio.ceiling(self) -> Integer { @negated().floor().neg() }
+
+// The least whole number of thousandths that isn't below this.
+pub fn Ratio.up_to_thousandths(self) -> Ratio {
+  claim result.denominator.value() == 1000
+
+  claim not result.value().is_below(@value()) by { school_rules(result, self) }
+
+  claim fraction(result.numerator.value() - 1, 1000).is_below(@value()) by {
+    rational.compare_fractions(
+      result.numerator.value() - 1,
+      1000,
+      @numerator.value(),
+      @denominator.value(),
+    )
+  }
+
+  thousand = Integer.from_int(1000)
+  Ratio { numerator: @scaled(thousand).ceiling(), denominator: thousand }
+}
 
 fn power_of_ten(exponent: Size) -> Integer { Integer.from_int(10).pow(exponent) }
 

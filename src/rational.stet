@@ -41,6 +41,7 @@ pub inline spec fn Rational.minus(self, other: Rational) -> Rational { @plus(oth
 pub inline spec fn Rational.over(self, divisor: Rational) -> Rational { @times(divisor.inverse()) }
 
 pub spec fn Rational.abs(self) -> Rational {
+  opaque
   if @is_below(whole(0)) { @negated() } else { self }
 }
 

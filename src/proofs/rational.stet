@@ -214,3 +214,59 @@ pub proof fn line_has_one_root(offset: Rational, rate: Rational, root: Rational)
   inverse_cancels(rate)
   zero_and_one(root)
 }
+
+pub proof fn order_is_transitive(x: Rational, y: Rational, z: Rational) {
+  claim if not y.is_below(x) and not z.is_below(y) { not z.is_below(x) }
+  claim not (x.is_below(y) and y.is_below(x))
+}
+
+proof fn compare_sizes(x: Rational, y: Rational) {
+  claim x.abs().is_below(y.abs()) == (x.top.abs() * y.bottom < y.top.abs() * x.bottom)
+
+  size_is_fraction(x)
+  size_is_fraction(y)
+  compare_fractions(x.top.abs(), x.bottom, y.top.abs(), y.bottom)
+}
+
+proof fn size_is_fraction(x: Rational) {
+  claim x.abs() == fraction(x.top.abs(), x.bottom)
+
+  is_fraction(x)
+  compare_fractions(x.top, x.bottom, 0, 1)
+  multiply_fractions(x.top, x.bottom, -1, 1)
+}
+
+// Nothing between two numbers is larger in size than the larger of them.
+pub proof fn size_between(low: Rational, x: Rational, high: Rational) {
+  spec larger = if high.abs().is_below(low.abs()) { low } else { high }
+
+  require not x.is_below(low), not high.is_below(x)
+
+  claim not larger.abs().is_below(x.abs())
+
+  compare_sizes(low, x)
+  compare_sizes(high, x)
+  prove not low.abs().is_below(x.abs()) or not high.abs().is_below(x.abs()) by {
+    unfold x.is_below(low)
+    unfold high.is_below(x)
+  }
+
+  order_is_transitive(x.abs(), low.abs(), high.abs())
+  order_is_transitive(x.abs(), high.abs(), low.abs())
+}
+
+pub proof fn compare_with_quotient(x: Rational, divisor: Rational, factor: Rational) {
+  require whole(0).is_below(divisor)
+  claim divisor.times(factor).is_below(x) == factor.is_below(x.over(divisor))
+
+  (a, b, c, d, e, f) = (x.top, x.bottom, divisor.top, divisor.bottom, factor.top, factor.bottom)
+  is_fraction(x)
+  is_fraction(divisor)
+  is_fraction(factor)
+  compare_fractions(0, 1, c, d)
+  invert_fraction(c, d)
+  multiply_fractions(a, b, d, c)
+  multiply_fractions(c, d, e, f)
+  compare_fractions(c * e, d * f, a, b)
+  compare_fractions(e, f, a * d, b * c)
+}
