@@ -30,6 +30,7 @@ pub fn bays_of(beam: Beam) -> List<Bay> {
   positions = beam.support_positions()
   var bays = List<Bay>(), left = 0
   for span in 0..beam.spans.size {
+    // The finished bays reach `left`, and nothing has held the beam since.
     invariant every bay in bays { bay.is_of(beam) }
     invariant 0 <= left <= span, reach(bays, left)
     invariant left == 0 or left == beam.spans.size or beam.supports[left] != :free

@@ -120,7 +120,6 @@ pub fn Check.used(self) -> Ratio {
   share = @worst.value.abs().over(@allowed())
   prove every factor: Rational { @is_within(factor) == not factor.is_below(share.value()) } by {
     rational.compare_with_quotient(@worst.value.value().abs(), @allows(), factor)
-    unfold @is_within(factor)
   }
 
   used = share.up_to_thousandths()

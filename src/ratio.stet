@@ -91,7 +91,6 @@ pub fn Ratio.negated(self) -> Ratio {
 pub fn Ratio.abs(self) -> Ratio {
   claim result.value() == @value().abs() by {
     rational.compare_fractions(@numerator.value(), @denominator.value(), 0, 1)
-    unfold @value().abs()
   }
 
   if @sign() < 0 { @negated() } else { self }

@@ -121,6 +121,4 @@ proof fn larger_end_is_furthest(
   } by {
     rational.size_between(lowest, true_value(beam, loading_of(combination, loaded), gauge), highest)
   }
-
-  unfold is_true_envelope(envelope, beam, [combination], gauge)
 }

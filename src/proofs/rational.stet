@@ -224,7 +224,6 @@ proof fn compare_sizes(x: Rational, y: Rational) {
   claim x.abs().is_below(y.abs()) == (x.top.abs() * y.bottom < y.top.abs() * x.bottom)
 
   size_is_fraction(x)
-  size_is_fraction(y)
   compare_fractions(x.top.abs(), x.bottom, y.top.abs(), y.bottom)
 }
 
@@ -245,11 +244,7 @@ pub proof fn size_between(low: Rational, x: Rational, high: Rational) {
   claim not larger.abs().is_below(x.abs())
 
   compare_sizes(low, x)
-  compare_sizes(high, x)
-  prove not low.abs().is_below(x.abs()) or not high.abs().is_below(x.abs()) by {
-    unfold x.is_below(low)
-    unfold high.is_below(x)
-  }
+  prove not low.abs().is_below(x.abs()) or not high.abs().is_below(x.abs())
 
   order_is_transitive(x.abs(), low.abs(), high.abs())
   order_is_transitive(x.abs(), high.abs(), low.abs())
@@ -261,12 +256,8 @@ pub proof fn compare_with_quotient(x: Rational, divisor: Rational, factor: Ratio
 
   (a, b, c, d, e, f) = (x.top, x.bottom, divisor.top, divisor.bottom, factor.top, factor.bottom)
   is_fraction(x)
-  is_fraction(divisor)
-  is_fraction(factor)
   compare_fractions(0, 1, c, d)
-  invert_fraction(c, d)
   multiply_fractions(a, b, d, c)
-  multiply_fractions(c, d, e, f)
   compare_fractions(c * e, d * f, a, b)
   compare_fractions(e, f, a * d, b * c)
 }
