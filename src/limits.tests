@@ -48,6 +48,15 @@ test "a bay's worst is the largest in size among its own spans, and the first in
   expect worst_span(bay, List.filled_by(5, span => [deflection(span, sizes[span])]), 0) == 2
 }
 
+test "each combination has its own worst span in a bay" {
+  bay = Bay { left: 0, right: 2, length: Ratio(2), is_overhang: false }
+  worsts: List<List<Deflection>> = [
+    [deflection(0, 5), deflection(0, 1)],
+    [deflection(1, 4), deflection(1, 2)],
+  ]
+  expect worst_span(bay, worsts, 0) == 0 and worst_span(bay, worsts, 1) == 1
+}
+
 test "a combination is searched once, however many limits it has" {
   limits = [limit(:millimeters(Ratio(1))), limit(:span_over(Ratio(1)))]
   expect limited_combinations(limits) == [live_load]
