@@ -10,7 +10,8 @@ in exact fractions, so nothing is rounded until it's printed.
     tmp/main examples/floor.beam --divisions 40 --decimals 1
 
 It exits with 1 for a mistake in the file or an unstable beam, 2 for a wrong option or a file that
-can't be read, and 3 if the output was lost. Give `-` as the file to read standard input.
+can't be read, 3 if the output was lost, and otherwise 4 if a deflection limit isn't met. Give `-`
+as the file to read standard input.
 
 ## The file
 Describe the beam from left to right, with a support at each end of every span. Units are kN and m,
@@ -28,9 +29,16 @@ comment.
 
     combination ULS dead 1.35 live 1.5
     combination bare dead 1             # a multiplier that's left out is 0
+    service SLS dead 1 live 1           # optional, for deflection
+    limit SLS span/250                  # optional, or as in `limit SLS 20 mm`
 
 A span can have any number of loads of either type. Its live loads are all present or all absent.
 The beam needs one fixed support, or two that are pins or rollers.
+
+A file needs a `combination` line. If it has `service` lines too, they alone count for deflection,
+and the others alone for shear, moment, the supports and uplift. The Combinations table then says
+which are which. A limit names a service combination from an earlier line, which can have any number
+of them.
 
 Dead load is permanent, and is never patterned: its multiplier applies to all spans at once. **That
 can hide uplift behind an overhang,** under a code that varies it from span to span. With 10 kN/m on
@@ -58,11 +66,28 @@ x is from the beam's left end.
   only rests on that support would lift off, and then the results don't apply.
 - `2-5` means spans 2 to 5, and `1,3,..,99` means every other span from 1 to 99.
 
+If there are limits, their table follows the peaks.
+
+    Deflection limits (mm)
+    spans  combination  limit     allowed  worst  x (m)  loaded spans   used  result
+    1      SLS          span/250   24.000  8.036  3.000  1             0.335  ok
+    1      Q            3 mm        3.000  3.214  3.000  1             1.072  FAILS
+    To meet all limits, multiply every EI by 1.072.
+
+- Each limit is checked on every *bay*: the spans from one support that isn't free to the next, or
+  an overhang. `span/N` allows the bay's length over N, or twice that for an overhang.
+- `worst` is the largest deflection, up or down, under that combination and every arrangement, at
+  the bay's points and its whole millimeters. In a tie it's the leftmost, and then the downward one.
+  It adds no rows to the other tables.
+- `used` is its size over what's allowed, rounded up to three decimals. A row is `ok` if that's at
+  most 1.
+
 There's no limit on spans, but time grows with the cube of their number. With no two spans alike,
 100 take under a second, 400 take 25 seconds, and 550 take 70 seconds and 250 MB. Lengths and
 stiffnesses of 17 digits, as a script may write them, take about five times as long. Time also grows
 with the square of the loads on one span: 1,000 take 5 seconds, and 3,000 take 30. A span's length
-counts only by its digits, so even one of 1e999 m takes under two seconds.
+counts only by its digits, so even one of 1e999 m takes under two seconds. Limits on three
+combinations add about half to the time, or double it on spans as long as that.
 
 ## How far to trust it
 **Proved,** for any number of spans, of the exact results before they're rounded and printed
@@ -74,16 +99,25 @@ counts only by its digits, so even one of 1e999 m takes under two seconds.
   values. That covers shear, moment and deflection at each reported point, and the force at every
   support that isn't free, with its moment if it's fixed. The peaks' rows are among those points.
   What holds between the points is only tested.
+- The combinations that count for deflection are the service ones, if there are any. Those that
+  count for the other quantities, and for uplift, are all the rest.
 - A support is picked for the uplift line exactly when some combination and arrangement needs it to
   pull down. Writing that line is only tested.
+- In a limit's row, the named spans give exactly `worst` at that x, under the limit's combination,
+  and no arrangement gives a larger deflection there. That no other x in the bay is worse is only
+  tested.
+- Each bay runs between the right supports, and is allowed what its limit says. A limit is met
+  exactly when the size of `worst` is at most that. `used` is the least number of thousandths of the
+  allowance that covers `worst`, and the factor for EI covers every row's.
 - Each point's x, the unfactored support forces and the total loads are right.
 - Supports that are accepted leave the beam no way to drop or pivot, and supports that are rejected
   really allow the movement that's named. No beam is analyzed unless its supports were accepted.
 
 These proofs start from the beam as it was read, and end at the results that the report is given
-(the claims on `Analysis`, in src/analysis.stet). "Beam theory" means the formulas of Macaulay's
-method in src/theory.stet, which are stated there and not derived. The proofs rely on Stet's
-library of big integers, and say nothing about a run that stops without results.
+(the claims on `Analysis`, in src/analysis.stet, and those in src/limits.stet). "Beam theory" means
+the formulas of Macaulay's method in src/theory.stet, which are stated there and not derived. The
+proofs rely on Stet's library of big integers, and say nothing about a run that stops without
+results.
 
 **Checked on every run**
 - The support forces and moments balance the loads exactly, under every combination and arrangement.
@@ -101,6 +135,12 @@ library of big integers, and say nothing about a run that stops without results.
   centimeter is tried with the stiffness model. One part is proved: the search finds the leftmost
   highest step of the polynomials that it's given (src/search.stet). Making those from the beam, and
   choosing between the search's answers and the other points, are only tested.
+- That a bay's worst deflection is the worst at any of its points and whole millimeters, and the
+  right one in a tie, and that each bay has a row for each limit. It uses the same search. On small
+  generated beams, each span's worst is compared exactly with every arrangement at every millimeter.
+  At full size, each row is compared with the stiffness model at every millimeter.
+- That multiplying every EI by the printed factor meets all limits. Generated beams are run again
+  with that factor, and with one that's a thousandth less.
 - Choosing the other points and the Peaks table's rows, rounding and printing. Every row of the
   printed report is compared with that model, on generated beams of up to five spans and on ones of
   24 unequal spans.
