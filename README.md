@@ -87,7 +87,7 @@ There's no limit on spans, but time grows with the cube of their number. With no
 stiffnesses of 17 digits, as a script may write them, take about five times as long. Time also grows
 with the square of the loads on one span: 1,000 take 5 seconds, and 3,000 take 30. A span's length
 counts only by its digits, so even one of 1e999 m takes under two seconds. Limits on three
-combinations add about half to the time, or double it on spans as long as that.
+combinations make a run take 1.3 to 2.5 times as long, so 100 spans take just over a second.
 
 ## How far to trust it
 **Proved,** for any number of spans, of the exact results before they're rounded and printed
