@@ -1,7 +1,10 @@
 # Notes
 
 ## Open questions
-None.
+- Should `--summary` keep the uplift line? Its ticket asks for just the opening tables, and doesn't
+  mention that line. But rule 7 must always hold, and the peaks and limits don't apply to a beam that
+  lifts off. So when a support has to pull down, and only then, a summary ends with a blank line and
+  the uplift line. Leaving it out would need an exception to rule 7.
 
 ## Rules that must always hold
 In rules 1, 2, 7 and 8, a combination is one that counts for that quantity. If a file has service
@@ -16,12 +19,15 @@ combinations, they alone count for deflection, and the others alone for everythi
 5. Shear, moment and deflection are those of linear elastic beam theory.
 6. A mistake in the file is never guessed at or skipped. I'm told where it is, and get no results.
 7. A support is named in the uplift line exactly when some combination and arrangement needs it to
-   pull down.
+   pull down. That goes for a summary too.
 8. No combination and no arrangement gives a shear, moment or deflection, at any whole millimeter
    inside a span, beyond the worst in that span's rows.
 9. A limit's row says `ok` only if no arrangement of its combination takes any whole millimeter of
    the bay beyond the limit. Its named spans really produce its worst deflection.
 10. With every EI multiplied by the printed factor, all limits are met.
+11. Every value, combination and list of spans in a summary is the same as in the full report for
+    that file and those options.
+12. A file gets the same exit code with `--summary` as without it.
 
 ## Other rules
 - When combinations tie, the first in the file is named. When points tie for a peak, the leftmost is.
