@@ -37,11 +37,16 @@ import ./supports { Instability }
 // The Deflection limits table has each bay's worst deflection, up or down, under that combination
 // and every arrangement, at its points and every whole millimeter. `used` is its size over what's
 // allowed, rounded up. If any row FAILS, the table ends with a factor to multiply every EI by to
-// meet all limits, the whole report is still printed, and the exit code is 4.
+// meet all limits, the report is still printed, and the exit code is 4.
+//
+// --summary prints just the report's opening tables: Combinations, Peaks and any Deflection limits.
+// If a support has to pull down, the uplift line follows them. The values and the exit code are the
+// same as for the full report.
 data Options {
   file: cli.FileOrDash,
   divisions: Divisions = 10,  // report at the ends of N equal parts of each span
   decimals: Decimals = 3,     // print forces, moments and deflections to N decimals
+  summary: Bool,              // print a short report, with only the opening tables and any uplift
 }
 
 Options is cli.Cli { file as "FILE" }
@@ -82,7 +87,8 @@ fn main() -> u8 {
 
   analysis = analyze(problem.beam, problem.combinations, options.divisions, problem.limits)
   report = Report { analysis, decimals: options.decimals }
-  io.write_stdout(report.text()) catch e { return complain(:lost_output, "output was lost: {e}") }
+  text = if options.summary { report.summary() } else { report.text() }
+  io.write_stdout(text) catch e { return complain(:lost_output, "output was lost: {e}") }
 
   if analysis.checks.all(check => check.is_met()) { 0 } else { Failure.over_limit.exit_code }
 }

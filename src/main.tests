@@ -246,6 +246,52 @@ test "uplift is listed as loaded spans are, and free supports count in the numbe
   expect run("-", beam).stdout.contains("\n{uplift} 1,3-5\n\nSupport moments")
 }
 
+test "the owner's examples give the owner's summaries" with scenarios {
+  (name, arguments, exit_code) = each(
+    ("floor", "- --summary", 0),
+    ("floor_with_service", "- --summary", 0),
+    ("one_limit_fails", "--summary - --decimals 1", 4),
+    ("propped_with_service", "- --divisions 1 --summary", 0),
+    ("twelve_spans", "- --summary", 0),
+  )
+
+  expect run(arguments, report_file("{name}.beam"))
+    == CommandResult { exit_code: u8(exit_code), stdout: report_file("{name}.summary.txt") }
+}
+
+test "--summary takes no value, and may stand before or after a file's name" with scenarios {
+  expect run(each("--summary two.beam", "two.beam --summary"), "") == run("- --summary", two_spans)
+  expect run("two.beam --summary=yes", "") is CommandResult { exit_code: 2, stdout: "", .. }
+}
+
+test "with --summary, a mistake or an unstable beam gets its usual message" with scenarios {
+  (rest, words) = each(
+    ("live point 20 at 7\nsupport roller", "line 4"),
+    ("live uniform 8\nsupport free", "unstable"),
+  )
+  file = "support pin\nspan 6 EI 42000\ndead uniform 12\n{rest}\ncombination ULS dead 1.35 live 1.5"
+  result = run("- --summary", file)
+  expect result.exit_code == 1 and result.stdout == "" and result.stderr.contains(words)
+  expect result == run("-", file)
+}
+
+test "a summary ends with the uplift line, if a support has to pull down" with scenarios {
+  (limit, exit_code, last_row) = each(
+    ("", 0, "relief       2"),
+    ("service Q live 1\nlimit Q span/250", 0, "All limits are met."),
+    ("service Q live 1\nlimit Q 5 mm", 4, "multiply every EI by 1.130."),
+  )
+
+  result = run("- --summary", report_file("uplift.beam") + limit)
+  expect result.exit_code == u8(exit_code) and result.stderr == ""
+  expect result.stdout.ends_with("{last_row}\n\n{uplift} 1,3\n")
+}
+
+test "the help describes --summary" with scenarios {
+  help = run("--help", "").stdout
+  for words in ["  --summary  ", "opening tables", "uplift line"] { expect help.contains(words) }
+}
+
 fn expect_report(expected: Expected) {
   result = run(expected.arguments(), expected.file())
   expect result.exit_code == if result.stdout.contains("FAILS") { 4 } else { 0 }

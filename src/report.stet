@@ -34,8 +34,7 @@ fn Measure.counted(self, combinations: CombinationSet) -> [Combination] {
 pub data Report { analysis: read Analysis, decimals: Decimals }
 
 pub fn Report.text(self) -> Text {
-  var blocks: List<Text> = [@multipliers(), @peaks()]
-  if not @analysis.checks.is_empty() { blocks.push(@limits()) }
+  var blocks = @opening_tables(peaks_title: "Peaks among the points listed below")
   blocks.push(@support_forces())
   if @analysis.supports.any(support => support.moment is not none) {
     blocks.push(@support_moments())
@@ -44,6 +43,20 @@ pub fn Report.text(self) -> Text {
   blocks.push(@balance())
   for measure in Measure.all { blocks.push(@along_beam(measure)) }
   blocks.join("\n")
+}
+
+// The short report. It keeps any warning of uplift, since that says when its values don't apply.
+pub fn Report.summary(self) -> Text {
+  var blocks = @opening_tables(peaks_title: "Peaks")
+  warning = @uplift_warning()
+  if not warning.is_empty() { blocks.push(warning) }
+  blocks.join("\n")
+}
+
+fn Report.opening_tables(self, peaks_title: Str) -> List<Text> {
+  var blocks: List<Text> = [@multipliers(), @peaks(peaks_title)]
+  if not @analysis.checks.is_empty() { blocks.push(@limits()) }
+  blocks
 }
 
 // Shows what the file's combinations were taken to mean, as a multiplier that's left out is 0.
@@ -63,14 +76,14 @@ fn Report.multipliers(self) -> Text {
 }
 
 // Of points that tie, the leftmost is named.
-fn Report.peaks(self) -> Text {
+fn Report.peaks(self, title: Str) -> Text {
   var rows: List<List<Text>> = [["", "", "value", "span", "x (m)", "combination", "loaded spans"]]
   for measure in Measure.all {
     rows.push(@peak(measure, is_highest: true))
     rows.push(@peak(measure, is_highest: false))
   }
 
-  titled("Peaks among the points listed below", rows, [:left, :left, :right, :right, :right])
+  titled(title, rows, [:left, :left, :right, :right, :right])
 }
 
 fn Report.peak(self, measure: Measure, is_highest: Bool) -> List<Text> {
