@@ -430,6 +430,46 @@ test "limits change nothing in the other tables" (seed: u64) with scenarios {
   expect blocks.join("\n\n") == run("-", file).stdout
 }
 
+// Cuts a full report down to its summary, by the text alone.
+fn shortened(report: Str) -> Text {
+  opening = report.cut_text("\nSupport forces (kN)").0
+  warning = report.lines().first_where(line => line.starts_with(uplift))
+  opening.replace("\nPeaks among the points listed below\n", "\nPeaks\n")
+    + if warning is some(line) { "\n{line}\n" } else { "" }
+}
+
+fn expect_summary(arguments: Str, file: Str) {
+  full = run(arguments, file)
+  expect run("{arguments} --summary", file)
+    == CommandResult { ..full, stdout: shortened(full.stdout) }
+}
+
+type FewDecimals = Int where 0 <= it <= 9
+
+// Some of these beams are unstable, some lift off, and some fail a limit.
+test "a summary has the full report's values, messages and exit code" (
+  sketch: ShortSketch,
+  limits: Limits?,
+  divisions: FewDivisions,
+  decimals: FewDecimals,
+) with scenarios {
+  set_time_limit(120s)
+  var file = sketch.file() + "combination U dead 1.35 live 1.5\ncombination R dead 0.9 live 1.5\n"
+  if limits is some(Limits { divisor, millimeters }) {
+    file.add("service S dead 1 live 1\nlimit S span/{divisor}\nlimit S {millimeters} mm")
+  }
+
+  expect_summary("- --divisions {divisions} --decimals {decimals}", file)
+}
+
+test "so it does for each of the owner's beams" with scenarios {
+  for (name, _) in reports {
+    if name.ends_with(".beam") {
+      expect_summary("- --divisions 3 --decimals 5", report_file(name))
+    }
+  }
+}
+
 const cantilever =
   "support fixed\nspan 1 EI 1000\ndead point 1 at 1\nsupport free\ncombination D dead 1"
 

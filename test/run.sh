@@ -64,6 +64,12 @@ END
 run 4 timeout 15 "$PROGRAM" hundred.beam
 [ "$(grep -cE '  (ok|FAILS)$' out)" = 300 ]
 
+# Its summary is the report as far as the limits' last line, and then the uplift line, as a few of
+# its supports have to pull down.
+{ sed 's/^Peaks among .*/Peaks/; /^To meet all limits/q' out; echo; grep '^Uplift' out; } > shortened
+run 4 timeout 15 "$PROGRAM" hundred.beam --summary
+cmp shortened out
+
 # No search could walk along these spans. The overhang's highest moment is zero all the way, and the
 # first span's is wL²/8, at its middle.
 cat > long.beam <<END
@@ -101,4 +107,5 @@ if [ -w /dev/full ]; then
 
   # Lost output outranks a limit that fails.
   run 3 sh -c '"$PROGRAM" long.beam --divisions 1 > /dev/full'
+  run 3 sh -c '"$PROGRAM" long.beam --divisions 1 --summary > /dev/full'
 fi
