@@ -8,6 +8,7 @@ in exact fractions, so nothing is rounded until it's printed.
     stet build                      # writes tmp/main
     tmp/main examples/floor.beam
     tmp/main examples/floor.beam --divisions 40 --decimals 1
+    tmp/main examples/floor.beam --summary
 
 It exits with 1 for a mistake in the file or an unstable beam, 2 for a wrong option or a file that
 can't be read, 3 if the output was lost, and otherwise 4 if a deflection limit isn't met. Give `-`
@@ -82,6 +83,12 @@ If there are limits, their table follows the peaks.
 - `used` is its size over what's allowed, rounded up to three decimals. A row is `ok` if that's at
   most 1.
 
+`--summary` prints a short report, for trying out sections. It has just the opening tables:
+Combinations, Peaks, and Deflection limits if the file has any. Their values, and the exit code, are
+the same as for the full report with those options. The peaks are chosen among the same points,
+though those aren't listed, so it takes about as long. If a support has to pull down, the summary
+ends with the uplift line, since its results don't apply to a beam that lifts off.
+
 There's no limit on spans, but time grows with the cube of their number. With no two spans alike,
 100 take under a second, 400 take 25 seconds, and 550 take 70 seconds and 250 MB. Lengths and
 stiffnesses of 17 digits, as a script may write them, take about five times as long. Time also grows
@@ -144,5 +151,7 @@ results.
 - Choosing the other points and the Peaks table's rows, rounding and printing. Every row of the
   printed report is compared with that model, on generated beams of up to five spans and on ones of
   24 unequal spans.
+- That a summary has the full report's opening tables, uplift line, messages and exit code. The two
+  are compared on generated beams of up to five spans, and on one of 100.
 - Which combination or point is named in a tie, and that a span with no effect isn't listed.
 - Reading the file and the options, and the messages for mistakes and unstable beams.
