@@ -102,29 +102,34 @@ combinations make a run take 1.3 to 2.5 times as long, so 100 spans take just ov
   theory that obeys the supports, and there's no other such solution. It has no deflection at a pin,
   a roller or a fixed support, no slope at a fixed one, no jump in slope or deflection at a joint,
   and no force or moment where a support can't supply one.
+- Shear, moment, the supports and uplift go by the `combination` lines. Deflection goes by the
+  `service` lines, or by the `combination` lines if the file has no `service` line. The next two
+  rules count just those combinations.
 - No combination and no arrangement goes outside an envelope, and the named ones give exactly its
   values. That covers shear, moment and deflection at each reported point, and the force at every
-  support that isn't free, with its moment if it's fixed. The peaks' rows are among those points.
-  What holds between the points is only tested.
-- The combinations that count for deflection are the service ones, if there are any. Those that
-  count for the other quantities, and for uplift, are all the rest.
+  support that isn't free, with its moment if it's fixed.
 - A support is picked for the uplift line exactly when some combination and arrangement needs it to
-  pull down. Writing that line is only tested.
+  pull down.
 - In a limit's row, the named spans give exactly `worst` at that x, under the limit's combination,
-  and no arrangement gives a larger deflection there. That no other x in the bay is worse is only
-  tested.
-- Each bay runs between the right supports, and is allowed what its limit says. A limit is met
-  exactly when the size of `worst` is at most that. `used` is the least number of thousandths of the
-  allowance that covers `worst`, and the factor for EI covers every row's.
+  and no arrangement gives a larger deflection at that x.
+- Each bay runs between the right supports, and is allowed what its limit says. A row passes exactly
+  when the size of `worst` is at most that. `used` is that size over what's allowed, rounded up to
+  three decimals.
+- If a row fails, there's a factor for EI. Every row's `worst`, divided by that factor, is within
+  what's allowed.
 - Each point's x, the unfactored support forces and the total loads are right.
 - Supports that are accepted leave the beam no way to drop or pivot, and supports that are rejected
   really allow the movement that's named. No beam is analyzed unless its supports were accepted.
 
-These proofs start from the beam as it was read, and end at the results that the report is given
-(the claims on `Analysis`, in src/analysis.stet, and those in src/limits.stet). "Beam theory" means
-the formulas of Macaulay's method in src/theory.stet, which are stated there and not derived. The
-proofs rely on Stet's library of big integers, and say nothing about a run that stops without
-results.
+**Finding the worst x is only tested.** The proofs say that the values are right at each x that the
+program picks. They don't say that those include the worst place in a span or a bay, which the peaks
+and a limit's `ok` depend on. Reading the file, printing the report and the exit code are only
+tested too.
+
+The claims are in src/analysis.stet, src/beam.stet, src/limits.stet and src/supports.stet. "Beam
+theory" means the formulas of Macaulay's method in src/theory.stet, which are stated there and not
+derived. The proofs rely on Stet's library of big integers, and say nothing about a run that stops
+without results.
 
 **Checked on every run**
 - The support forces and moments balance the loads exactly, under every combination and arrangement.
@@ -146,12 +151,12 @@ results.
   right one in a tie, and that each bay has a row for each limit. It uses the same search. On small
   generated beams, each span's worst is compared exactly with every arrangement at every millimeter.
   At full size, each row is compared with the stiffness model at every millimeter.
-- That multiplying every EI by the printed factor meets all limits. Generated beams are run again
-  with that factor, and with one that's a thousandth less.
+- That multiplying every EI by the printed factor meets all limits, and that a factor a thousandth
+  less doesn't. Generated beams are run again with each.
 - Choosing the other points and the Peaks table's rows, rounding and printing. Every row of the
   printed report is compared with that model, on generated beams of up to five spans and on ones of
   24 unequal spans.
 - That a summary has the full report's opening tables, uplift line, messages and exit code. The two
   are compared on generated beams of up to five spans, and on one of 100.
 - Which combination or point is named in a tie, and that a span with no effect isn't listed.
-- Reading the file and the options, and the messages for mistakes and unstable beams.
+- Reading the file and the options, the exit codes, and the messages for mistakes and unstable beams.
