@@ -292,6 +292,12 @@ test "the help describes --summary" with scenarios {
   for words in ["  --summary  ", "opening tables", "uplift line"] { expect help.contains(words) }
 }
 
+test "results that leave out the live load get a warning" with scenarios {
+  name = each("forces_without_live", "deflections_without_live")
+  expect run("- --summary", report_file("{name}.beam"))
+    == CommandResult { stdout: report_file("{name}.summary.txt") }
+}
+
 fn expect_report(expected: Expected) {
   result = run(expected.arguments(), expected.file())
   expect result.exit_code == if result.stdout.contains("FAILS") { 4 } else { 0 }

@@ -3,6 +3,7 @@ name   dead   live  use
 S     1.000  1.000  service
 zero  0.000  0.000  service
 U     1.350  0.000  strength
+Warning: shear, moment and support forces leave out the live load.
 
 Peaks among the points listed below
                             value  span   x (m)  combination  loaded spans
