@@ -298,6 +298,69 @@ test "results that leave out the live load get a warning" with scenarios {
     == CommandResult { stdout: report_file("{name}.summary.txt") }
 }
 
+fn warnings_of(file: Str) -> List<Text> { read_tables(run("- --summary", file).stdout)[0].warnings }
+
+type Sign = Int where -1 <= it <= 1
+type Signs { dead: Sign, live: Sign }
+
+// Returns the values in the Peaks table: four of shear and moment, and then two of deflection.
+fn peak_values(file: Str) -> List<F64> {
+  read_tables(run("- --summary --decimals 9", file).stdout)[1].rows.map(row => read_number(row[3]))
+}
+
+// This goes by what the results do, and not by the multipliers. Each type of load is put on a
+// cantilever by itself, in sizes that can't cancel, and it's left out if the results are all zero.
+fn expect_warnings_of_no_effect(loads: [Signs], strength: [Signs], service: [Signs]) {
+  var file = "support fixed\n"
+  for index, Signs { dead, live } in loads {
+    file.add("span 2 EI 1000\ndead uniform {dead}e{index}\nlive point {live}e{index} at 1\n")
+    file.add("support free\n")
+  }
+
+  for index, Signs { dead, live } in strength + service {
+    keyword = if index < strength.size { "combination" } else { "service" }
+    file.add("{keyword} c{index} dead {dead} live {live}\n")
+  }
+
+  var expected = List<Text>()
+  for (results, from, to) in [("shear, moment and support forces", 0, 4), ("deflections", 4, 6)] {
+    for (kind, other) in [("dead", "live"), ("live", "dead")] {
+      is_there = loads.any(load => (if kind == "dead" { load.dead } else { load.live }) != 0)
+      alone = file.lines().filter(line => not line.starts_with(other)).join("\n")
+      if is_there and peak_values(alone)[from..to].all(value => value == 0.0) {
+        expected.push("{results} leave out the {kind} load.")
+      }
+    }
+  }
+
+  expect warnings_of(file) == expected
+}
+
+test "a type of load gets a warning exactly when it's there and has no effect" (
+  loads: [Signs; 2],
+  strength: [Signs; 2],
+  service: [Signs?; 2],
+) with scenarios {
+  expect_warnings_of_no_effect(loads, strength, service.filter_map(signs => signs))
+}
+
+test "so it does for each way to leave out a load or a multiplier" with scenarios {
+  ways = [(0, 0), (0, 1), (1, 0), (-1, -1)].map(((dead, live)) => Signs { dead, live })
+  for loads in ways {
+    for strength in ways {
+      expect_warnings_of_no_effect([loads], [strength], [])
+      for service in ways { expect_warnings_of_no_effect([loads], [strength], [service]) }
+    }
+  }
+}
+
+test "a load counts as left out even if it's tiny, canceled or right on a support" with scenarios {
+  loads = each("dead uniform 1e-999", "dead uniform 5\ndead uniform -5", "dead point 5 at 0")
+  beam = "support pin\nspan 6 EI 42000\n{loads}\nsupport roller\n"
+  expect warnings_of("{beam}combination U dead 1e-999\nservice Q live 1")
+    == ["deflections leave out the dead load."]
+}
+
 fn expect_report(expected: Expected) {
   result = run(expected.arguments(), expected.file())
   expect result.exit_code == if result.stdout.contains("FAILS") { 4 } else { 0 }

@@ -1,20 +1,26 @@
 // Reads a printed report as README.md tells a person to. It shares no code with the program.
 
-// A table's rows, split into cells, without its title and its headings. `uplift` has the numbers of
-// the supports in a warning under its last row.
-pub data Table { title: Text, rows: List<List<Text>>, uplift: List<Int> }
+// A table's rows, split into cells, without its title and its headings. Under its last row may be
+// `warnings`, which are kept without their first word, or an uplift line, which names supports.
+pub data Table { title: Text, rows: List<List<Text>>, warnings: List<Text>, uplift: List<Int> }
 
-const uplift_warning = "Uplift: these results apply only if these supports can pull down: "
+const uplift_line = "Uplift: these results apply only if these supports can pull down: "
 
 pub fn read_tables(report: Str) -> List<Table> {
   report.split_text("\n\n").map(block => {
     lines = block.lines()
-    warning = lines[lines.size - 1].strip_prefix(uplift_warning)
-    rows = lines[2..lines.size - if warning is none { 0 } else { 1 }]
+    uplift = lines[lines.size - 1].strip_prefix(uplift_line)
+    var end = lines.size - if uplift is none { 0 } else { 1 }, warnings = List<Text>()
+    while lines[end - 1].strip_prefix("Warning: ") is some(warning) {
+      warnings.insert(0, warning)
+      end -= 1
+    }
+
     Table {
       title: lines[0],
-      rows: rows.map(line => line.words().map(word => "{word}")),
-      uplift: read_spans(warning else "none"),
+      rows: lines[2..end].map(line => line.words().map(word => "{word}")),
+      warnings,
+      uplift: read_spans(uplift else "none"),
     }
   })
 }
