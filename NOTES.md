@@ -28,6 +28,8 @@ combinations, they alone count for deflection, and the others alone for everythi
 11. Every value, combination and list of spans in a summary is the same as in the full report for
     that file and those options.
 12. A file gets the same exit code with `--summary` as without it.
+13. I'm warned exactly when a result leaves out a type of load that the beam has, in the full report
+    and the summary alike.
 
 ## Other rules
 - When combinations tie, the first in the file is named. When points tie for a peak, the leftmost is.
@@ -56,6 +58,8 @@ combinations, they alone count for deflection, and the others alone for everythi
 - There's one kind of live load. All of it on one span comes and goes together, under one multiplier.
 - A point load at the very end of a span comes and goes with that span. The shear in a span's first
   and last rows is taken just inside it, so it leaves out a load that goes straight into the support.
+- The warnings about loads go by each load as it's written. One that isn't zero counts even if
+  another cancels it, or it goes straight into a support.
 - Loads and multipliers may be negative or zero. The beam's own weight isn't added.
 - A file needs at least one `combination` line. Each combination, service or not, has a different
   name, which is one word. Case and accents make two names differ, but invisible characters don't.

@@ -8,6 +8,13 @@ pub type Positive = Ratio where it.sign() > 0
 // Distances are from the left end of the load's own span.
 pub type Load = point(force: Ratio, at: Ratio) | uniform(intensity: Ratio, from: Ratio, to: Ratio)
 
+// Returns 1 for a load that acts downward, -1 for one that acts upward, and 0 for a load of zero.
+pub fn Load.sign(self) -> Int {
+  match self {
+    :point(amount, _) | :uniform(amount, _, _) => amount.sign()
+  }
+}
+
 pub data Span {
   length: Positive,
   stiffness: Positive,

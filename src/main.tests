@@ -298,14 +298,19 @@ test "results that leave out the live load get a warning" with scenarios {
     == CommandResult { stdout: report_file("{name}.summary.txt") }
 }
 
-fn warnings_of(file: Str) -> List<Text> { read_tables(run("- --summary", file).stdout)[0].warnings }
+// Returns the full report's warnings, after checking that the summary has the same ones.
+fn warnings_of(file: Str) -> List<Text> {
+  expect_summary("- --divisions 1", file)
+  read_tables(run("- --divisions 1", file).stdout)[0].warnings
+}
 
 type Sign = Int where -1 <= it <= 1
 type Signs { dead: Sign, live: Sign }
 
 // Returns the values in the Peaks table: four of shear and moment, and then two of deflection.
 fn peak_values(file: Str) -> List<F64> {
-  read_tables(run("- --summary --decimals 9", file).stdout)[1].rows.map(row => read_number(row[3]))
+  peaks = read_tables(run("- --divisions 1", file).stdout)[1]
+  peaks.rows.map(row => read_number(row[3]))
 }
 
 // This goes by what the results do, and not by the multipliers. Each type of load is put on a

@@ -6,6 +6,7 @@ import ./envelope { Envelope, Extreme }
 import ./limits { Check, needed_factor }
 import ./ratio { Ratio, max_exponent }
 import ./span_list
+import ./warnings { warnings_about }
 
 pub type Decimals = Int where 0 <= it <= max_exponent
 
@@ -54,7 +55,7 @@ pub fn Report.summary(self) -> Text {
 }
 
 fn Report.opening_tables(self, peaks_title: Str) -> List<Text> {
-  var blocks: List<Text> = [@multipliers(), @peaks(peaks_title)]
+  var blocks: List<Text> = [@multipliers() + @warnings(), @peaks(peaks_title)]
   if not @analysis.checks.is_empty() { blocks.push(@limits()) }
   blocks
 }
@@ -73,6 +74,10 @@ fn Report.multipliers(self) -> Text {
   }
 
   titled("Combinations", rows, [:left, :right, :right])
+}
+
+fn Report.warnings(self) -> Text {
+  warnings_about(@analysis).map(warning => "Warning: {warning}\n").join("")
 }
 
 // Of points that tie, the leftmost is named.

@@ -1,0 +1,41 @@
+// Finds the ways in which results that are right for a file may still make its beam look too safe.
+import ./analysis { Analysis }
+import ./beam { Beam, Combination, Load, Span }
+
+// Returns a sentence for each, in the order that the report prints them.
+pub fn warnings_about(analysis: Analysis) -> List<Text> {
+  var warnings = List<Text>()
+  for kind in left_out(analysis.beam, analysis.combinations.for_forces) {
+    warnings.push("shear, moment and support forces leave out the {kind.name} load.")
+  }
+
+  for kind in left_out(analysis.beam, analysis.combinations.for_deflection) {
+    warnings.push("deflections leave out the {kind.name} load.")
+  }
+
+  warnings
+}
+
+type LoadKind = dead | live
+
+fn LoadKind.loads_on(self, span: Span) -> [Load] {
+  match self {
+    :dead => span.dead
+    :live => span.live
+  }
+}
+
+fn LoadKind.counts_in(self, combination: Combination) -> Bool {
+  match self {
+    :dead => combination.dead.sign() != 0
+    :live => combination.live.sign() != 0
+  }
+}
+
+// The types of load that the beam has, and that none of these combinations counts.
+fn left_out(beam: Beam, combinations: [Combination]) -> List<LoadKind> {
+  LoadKind.all.filter(kind => {
+    is_on_beam = beam.spans.any(span => kind.loads_on(span).any(load => load.sign() != 0))
+    is_on_beam and not combinations.any(combination => kind.counts_in(combination))
+  })
+}
