@@ -366,6 +366,11 @@ test "a load counts as left out even if it's tiny, canceled or right on a suppor
     == ["deflections leave out the dead load."]
 }
 
+test "live loads that cancel each other get a warning" with scenarios {
+  expect run("- --divisions 1", report_file("people_and_wind.beam"))
+    == CommandResult { stdout: report_file("people_and_wind.txt") }
+}
+
 fn expect_report(expected: Expected) {
   result = run(expected.arguments(), expected.file())
   expect result.exit_code == if result.stdout.contains("FAILS") { 4 } else { 0 }
