@@ -98,6 +98,7 @@ pub fn Expected.check(self, report: Str) {
     expect combinations.rows[index] == cells
   }
 
+  @check_warnings(combinations.warnings, strength, service)
   strength.check_support_forces(forces)
   @check_balance(balance)
   rows = @with_peaks(@usual_rows(), shear)
@@ -110,6 +111,50 @@ pub fn Expected.check(self, report: Str) {
     check_peak(peaks.rows[2 * index], along, "highest")
     check_peak(peaks.rows[2 * index + 1], along, "lowest")
   }
+}
+
+fn Expected.check_warnings(self, printed: [Text], strength: Expected, service: Expected) {
+  left_out = strength.left_out("shear, moment and support forces") + service.left_out("deflections")
+  expect printed.first_items(left_out.size) == left_out
+
+  var rest = copy printed[left_out.size..]
+  expect take_list(edit rest, "upward and downward live loads only act together on these spans: ")
+    == @opposed_spans()
+  expect rest.is_empty()
+}
+
+// If the first warning starts with these words, removes it and returns the numbers that it lists.
+fn take_list(edit warnings: List<Text>, words: Str) -> List<Int> {
+  numbers = read_spans(warnings.first()?.strip_prefix(words) else return [])
+  expect not numbers.is_empty()
+  _ = warnings.remove(0)
+  numbers
+}
+
+fn Expected.left_out(self, results: Str) -> List<Text> {
+  loads = @sketch.spans.flat_map(span => span.loads.filter(load => load.amount != 0))
+  var warnings = List<Text>()
+  if loads.any(load => not load.is_live) and @combinations.all(named => named.pair.dead == 0) {
+    warnings.push("{results} leave out the dead load.")
+  }
+
+  if loads.any(load => load.is_live) and @combinations.all(named => named.pair.live == 0) {
+    warnings.push("{results} leave out the live load.")
+  }
+
+  warnings
+}
+
+fn Expected.opposed_spans(self) -> List<Int> {
+  var numbers = List<Int>()
+  for index, span in @sketch.spans {
+    live = span.loads.filter(load => load.is_live)
+    if live.any(load => load.amount > 0) and live.any(load => load.amount < 0) {
+      numbers.push(index + 1)
+    }
+  }
+
+  numbers
 }
 
 // The highest that a measure can be once it's multiplied by `direction`, which is 1 or -1.

@@ -371,6 +371,42 @@ test "live loads that cancel each other get a warning" with scenarios {
     == CommandResult { stdout: report_file("people_and_wind.txt") }
 }
 
+const opposed = "upward and downward live loads only act together on these spans:"
+
+fn simple_span(loads: [SketchLoad]) -> Text {
+  span = SketchSpan { length: 6, stiffness: 9, loads, end: :roller }
+  Sketch { start: :pin, spans: [span] }.file() + "combination U live 1"
+}
+
+test "with no warning, no live load bends a simple span more by itself" (drawn: [SketchLoad; 3])
+    with scenarios {
+  loads = drawn.map(load => SketchLoad { ..load, is_live: true })
+  if warnings_of(simple_span(loads)) == ["{opposed} 1"] { return }
+
+  together = peak_values(simple_span(loads))
+  for load in loads {
+    alone = peak_values(simple_span([load]))
+    expect alone[2] <= together[2] and alone[3] >= together[3]
+  }
+}
+
+test "only live loads on one span oppose, whatever their places and multipliers" with scenarios {
+  both = "live point -1e-999 at 0\nlive uniform 1 from 3 to 4"
+  spans: List<Text> = [
+    both,
+    both,
+    both,
+    "live uniform 1\nlive uniform 0\ndead uniform -1",
+    "live uniform -1\nlive uniform 0",
+    "dead uniform 1\ndead uniform -1",
+    both,
+  ]
+
+  beam = "support pin\n" + spans.map(loads => "span 4 EI 1000\n{loads}\nsupport pin\n").join("")
+  warnings = warnings_of("{beam}combination U dead 1 live {each(-1, 0, 1)}")
+  expect warnings.last() == "{opposed} 1-3,7"
+}
+
 fn expect_report(expected: Expected) {
   result = run(expected.arguments(), expected.file())
   expect result.exit_code == if result.stdout.contains("FAILS") { 4 } else { 0 }
