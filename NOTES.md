@@ -28,8 +28,8 @@ combinations, they alone count for deflection, and the others alone for everythi
 11. Every value, combination and list of spans in a summary is the same as in the full report for
     that file and those options.
 12. A file gets the same exit code with `--summary` as without it.
-13. I'm warned exactly when a result leaves out a type of load that the beam has, in the full report
-    and the summary alike.
+13. I'm warned exactly when a result leaves out a type of load that the beam has, or a span's live
+    loads oppose each other, in the full report and the summary alike.
 
 ## Other rules
 - When combinations tie, the first in the file is named. When points tie for a peak, the leftmost is.

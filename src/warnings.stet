@@ -1,6 +1,7 @@
 // Finds the ways in which results that are right for a file may still make its beam look too safe.
 import ./analysis { Analysis }
 import ./beam { Beam, Combination, Load, Span }
+import ./span_list
 
 // Returns a sentence for each, in the order that the report prints them.
 pub fn warnings_about(analysis: Analysis) -> List<Text> {
@@ -11,6 +12,12 @@ pub fn warnings_about(analysis: Analysis) -> List<Text> {
 
   for kind in left_out(analysis.beam, analysis.combinations.for_deflection) {
     warnings.push("deflections leave out the {kind.name} load.")
+  }
+
+  opposed = analysis.beam.spans.map(span => has_opposed_live_loads(span))
+  if opposed.has(true) {
+    spans = span_list.describe(opposed)
+    warnings.push("upward and downward live loads only act together on these spans: {spans}")
   }
 
   warnings
@@ -38,4 +45,10 @@ fn left_out(beam: Beam, combinations: [Combination]) -> List<LoadKind> {
     is_on_beam = beam.spans.any(span => kind.loads_on(span).any(load => load.sign() != 0))
     is_on_beam and not combinations.any(combination => kind.counts_in(combination))
   })
+}
+
+// A span's live loads come and go together, so one that acts upward can hide one that acts
+// downward.
+fn has_opposed_live_loads(span: Span) -> Bool {
+  span.live.any(load => load.sign() > 0) and span.live.any(load => load.sign() < 0)
 }
