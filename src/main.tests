@@ -407,6 +407,17 @@ test "only live loads on one span oppose, whatever their places and multipliers"
   expect warnings.last() == "{opposed} 1-3,7"
 }
 
+test "a support that only pulls down in service gets a warning" with scenarios {
+  (name, arguments, ending, exit_code) = each(
+    ("service_uplift", "- --divisions 1", "txt", 0),
+    ("zero_service_force", "- --summary", "summary.txt", 0),
+    ("four_warnings", "- --summary", "summary.txt", 4),
+  )
+
+  expect run(arguments, report_file("{name}.beam"))
+    == CommandResult { exit_code: u8(exit_code), stdout: report_file("{name}.{ending}") }
+}
+
 fn expect_report(expected: Expected) {
   result = run(expected.arguments(), expected.file())
   expect result.exit_code == if result.stdout.contains("FAILS") { 4 } else { 0 }

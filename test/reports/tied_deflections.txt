@@ -4,6 +4,7 @@ S     1.000  1.000  service
 zero  0.000  0.000  service
 U     1.350  0.000  strength
 Warning: shear, moment and support forces leave out the live load.
+Warning: deflections apply only if these supports can pull down: 1
 
 Peaks among the points listed below
                             value  span   x (m)  combination  loaded spans
