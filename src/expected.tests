@@ -98,7 +98,7 @@ pub fn Expected.check(self, report: Str) {
     expect combinations.rows[index] == cells
   }
 
-  @check_warnings(combinations.warnings, strength, service)
+  @check_warnings(combinations.warnings, strength, service, forces.uplift)
   strength.check_support_forces(forces)
   @check_balance(balance)
   rows = @with_peaks(@usual_rows(), shear)
@@ -113,14 +113,32 @@ pub fn Expected.check(self, report: Str) {
   }
 }
 
-fn Expected.check_warnings(self, printed: [Text], strength: Expected, service: Expected) {
+// `uplift` has the supports that the uplift line names.
+fn Expected.check_warnings(
+  self,
+  printed: [Text],
+  strength: Expected,
+  service: Expected,
+  uplift: [Int],
+) {
   left_out = strength.left_out("shear, moment and support forces") + service.left_out("deflections")
   expect printed.first_items(left_out.size) == left_out
 
   var rest = copy printed[left_out.size..]
   expect take_list(edit rest, "upward and downward live loads only act together on these spans: ")
     == @opposed_spans()
+  warned = take_list(edit rest, "deflections apply only if these supports can pull down: ")
+  @under(named => named.is_service and named.pair.dead != 0).check_service_uplift(warned, uplift)
   expect rest.is_empty()
+}
+
+fn Expected.check_service_uplift(self, warned: [Int], uplift: [Int]) {
+  expect warned.all(number => @real_supports().has(number - 1) and not uplift.has(number))
+  for support in @real_supports().filter(each => not uplift.has(each + 1)) {
+    // Floats can't tell a tiny force from none, so main.tests has exact cases of those.
+    pull = @furthest(solution => solution.forces[support], -1.0)
+    if not is_close(pull, 0.0) { expect warned.has(support + 1) == (pull > 0.0) }
+  }
 }
 
 // If the first warning starts with these words, removes it and returns the numbers that it lists.

@@ -2,7 +2,7 @@
 import server/scenarios { CommandResult, run_command }
 import ./expected { Expected, Limits, Mesh, Multipliers }
 import ./model { ShortSketch, Sketch, SketchLoad, SketchSpan, long_sketch }
-import ./printed { read_number, read_tables }
+import ./printed { read_number, read_spans, read_tables }
 
 // With w = 10 kN/m and L = 4 m on two equal spans, the textbook's values for each span's load are
 // -wL²/16 = -10 over the middle support, and 7wL/16, 10wL/16 and -wL/16 at the three supports.
@@ -416,6 +416,63 @@ test "a support that only pulls down in service gets a warning" with scenarios {
 
   expect run(arguments, report_file("{name}.beam"))
     == CommandResult { exit_code: u8(exit_code), stdout: report_file("{name}.{ending}") }
+}
+
+const service_uplift = "deflections apply only if these supports can pull down: "
+
+fn uplift_of(file: Str) -> List<Int> { read_tables(run("- --divisions 1", file).stdout)[2].uplift }
+
+// The uplift line is proved. So running a service combination as a `combination` line says exactly
+// which supports it needs to pull down.
+fn expect_pulling_supports_named(beam: Str, strength: Multipliers, service: [Multipliers]) {
+  var file = "{beam}combination U dead {strength.dead} live {strength.live}\n"
+  named = uplift_of(file)
+  var pulling = Set<Int>()
+  for index, Multipliers { dead, live } in service {
+    file.add("service s{index} dead {dead} live {live}\n")
+    if dead != 0 {
+      pulling.extend(uplift_of("{beam}combination S dead {dead} live {live}"))
+    }
+  }
+
+  lists = warnings_of(file)
+    .filter_map(warning => { read_spans(try warning.strip_prefix(service_uplift)) })
+
+  unnamed = pulling.keys().filter(support => not named.has(support)).sorted()
+  expect uplift_of(file) == named
+  expect if unnamed.is_empty() { lists.is_empty() } else { lists == [unnamed] }
+}
+
+test "each support that pulls down in service is named once, and no other is warned of" (
+  seed: u64,
+  strength: Multipliers,
+  service: [Multipliers?; 3],
+) with scenarios {
+  beam = long_sketch(5, seed).file()
+  expect_pulling_supports_named(beam, strength, service.filter_map(pair => pair))
+}
+
+test "so it is when a service combination's dead multiplier is low, zero or negative" (seed: u64)
+    with scenarios {
+  for dead in [2, 0, -1] {
+    service = [Multipliers { dead: 10, live: 0 }, Multipliers { dead, live: 10 }]
+    expect_pulling_supports_named(
+      long_sketch(8, seed).file(),
+      Multipliers { dead: 14, live: 3 },
+      service,
+    )
+  }
+}
+
+test "a pull in service that only rounds to zero gets the warning" with scenarios {
+  file = report_file("zero_service_force.beam").replace("point 36", "point 36.00000000000000000001")
+  expect warnings_of(file) == ["{service_uplift}1"]
+}
+
+test "a service combination counts by its dead multiplier, even with no dead load" with scenarios {
+  beam = two_spans.replace("dead uniform 10", "").cut_text("combination").0
+  expect warnings_of("{beam}combination U dead 1\nservice S dead 1 live 1").last()
+    == "{service_uplift}1,3"
 }
 
 fn expect_report(expected: Expected) {
