@@ -30,6 +30,8 @@ combinations, they alone count for deflection, and the others alone for everythi
 12. A file gets the same exit code with `--summary` as without it.
 13. I'm warned exactly when a result leaves out a type of load that the beam has, or a span's live
     loads oppose each other, in the full report and the summary alike.
+14. Every support that has to pull down under a service combination with dead load is named, in the
+    uplift line or in the warning. The warning names no other support.
 
 ## Other rules
 - When combinations tie, the first in the file is named. When points tie for a peak, the leftmost is.
@@ -47,7 +49,8 @@ combinations, they alone count for deflection, and the others alone for everythi
   an envelope: 10 kN/m on 8 m gives no shear at midspan as one span, and ±10 kN as two.
 - Dead load is permanent, and is never patterned: a combination's dead multiplier applies to all
   spans at once.
-- A service combination never counts for uplift, even if it would lift the beam off a support.
+- A service combination never counts for the uplift line. It counts for the warning about supports
+  whenever its dead multiplier isn't 0, even if that's negative or the beam has no dead load.
 - A bay's worst deflection is measured from the unloaded beam, so an overhang's includes the tilt
   that the spans behind it give it.
 - A limit is checked before rounding, so a row can fail with `worst` and `allowed` printed alike.

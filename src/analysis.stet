@@ -30,7 +30,14 @@ pub data PointResult {
 pub data Unfactored { dead: Ratio, live: Ratio }
 
 // The force is upward. The moment is counterclockwise, and only a fixed support has one.
-pub data SupportResult { index: Size, unfactored: Unfactored, force: Envelope, moment: Envelope? }
+// `service_force` is under the combinations for service uplift, if there are any.
+pub data SupportResult {
+  index: Size,
+  unfactored: Unfactored,
+  force: Envelope,
+  moment: Envelope?,
+  service_force: Envelope?,
+}
 
 // The furthest that one combination moves one place, up or down, and the arrangement that does it.
 // `offset` is from the left end of the span, and `position` from that of the beam.
@@ -54,7 +61,7 @@ pub type Analysis {
 
   // So are each support's. All that aren't free are listed, in order.
   claim @supports.map(result => Int(result.index)) == real_supports(@beam, @beam.supports.size)
-  claim every result in @supports { result.is_true_of(@beam, @combinations.for_forces) }
+  claim every result in @supports { result.is_true_of(@beam, @combinations) }
 
   // Those supports' forces and moments balance the loads. The proof is the check in `analyze`.
   claim every loading: Loading { is_balanced(@beam, loading, answer(@beam, loading)) }
@@ -132,15 +139,21 @@ pub spec fn are_true_of_span(
   every result in results { result.is_true_of(beam, combinations, span) }
 }
 
-pub spec fn SupportResult.is_true_of(self, beam: Beam, combinations: [Combination]) -> Bool {
+pub spec fn SupportResult.is_true_of(self, beam: Beam, combinations: CombinationSet) -> Bool {
   opaque
   force = Gauge.support_force(@index)
-  is_true_envelope(@force, beam, combinations, force)
+  is_true_in_service = match @service_force {
+    some(envelope) => is_true_envelope(envelope, beam, combinations.for_service_uplift, force)
+    none => combinations.for_service_uplift.is_empty()
+  }
+
+  is_true_envelope(@force, beam, combinations.for_forces, force)
+    and is_true_in_service
     and @unfactored.dead.value() == true_value(beam, dead_alone(), force)
     and @unfactored.live.value() == true_value(beam, all_live_alone(), force)
     and (@moment is not none) == (beam.supports.get(@index) is some(:fixed))
     and if @moment is some(moment) {
-      is_true_envelope(moment, beam, combinations, :support_moment(@index))
+      is_true_envelope(moment, beam, combinations.for_forces, :support_moment(@index))
     }
 }
 
@@ -180,14 +193,14 @@ pub fn analyze(
     invariant is_arriving(previous_end, beam, span), solver.is_solvable_up_to(beam, span)
     invariant spans.size == span
     invariant every done, results in spans { are_true_of_span(results, beam, combinations, done) }
-    invariant are_first_supports(supports, beam, combinations.for_forces, span)
+    invariant are_first_supports(supports, beam, combinations, span)
     invariant has_first_supports(balance, beam, span)
     invariant worsts.size == span, are_true_worsts(worsts, beam, limited)
 
     start = solver.start_of_span(beam, span, previous_end)
     if Reaction.at(beam, span, previous_end, start) is some(reaction) {
       reaction.add_to(edit balance, beam, positions[span])
-      supports.push(reaction.result(beam, combinations.for_forces))
+      supports.push(reaction.result(beam, combinations))
     }
 
     spans.push(span_rows(beam, combinations, span, positions[span], start, divisions))
@@ -198,7 +211,7 @@ pub fn analyze(
   last = beam.spans.size
   if Reaction.at(beam, last, previous_end, Section {}) is some(reaction) {
     reaction.add_to(edit balance, beam, positions[last])
-    supports.push(reaction.result(beam, combinations.for_forces))
+    supports.push(reaction.result(beam, combinations))
   }
 
   if not balance.is_exact() { panic("the support forces don't balance the loads") }
@@ -231,12 +244,35 @@ pub fn Analysis.uplift(self) -> List<Bool> {
 }
 
 fn Analysis.pulls_down(self, support: SupportResult) -> Bool {
-  proved require support.is_true_of(@beam, @combinations.for_forces)
+  proved require support.is_true_of(@beam, @combinations)
   claim result == ever_pulls_down(@beam, @combinations.for_forces, support.index) by {
     lowest_decides_uplift(support.force, @beam, @combinations.for_forces, support.index)
   }
 
   support.force.lowest.value.sign() < 0
+}
+
+// The same as `uplift`, under the service combinations that have dead load.
+pub fn Analysis.service_uplift(self) -> List<Bool> {
+  claim result.size == @beam.supports.size
+  claim every support, is_named in result {
+    is_named
+      == (@beam.supports[support] != :free
+        and ever_pulls_down(@beam, @combinations.for_service_uplift, support))
+  }
+
+  List.filled_by(@beam.supports.size, index => {
+    @supports.any(support => support.index == index and @pulls_down_in_service(support))
+  })
+}
+
+fn Analysis.pulls_down_in_service(self, support: SupportResult) -> Bool {
+  proved require support.is_true_of(@beam, @combinations)
+  claim result == ever_pulls_down(@beam, @combinations.for_service_uplift, support.index)
+
+  force = support.service_force else return false
+  proof lowest_decides_uplift(force, @beam, @combinations.for_service_uplift, support.index)
+  force.lowest.value.sign() < 0
 }
 
 // The results at a span's usual points and at its peaks, from left to right. `origin` is the
@@ -403,22 +439,29 @@ fn Reaction.add_to(self, edit balance: Balance, beam: Beam, position: Ratio) {
   if @moment is some(moment) { balance.add_moment(moment) }
 }
 
-fn Reaction.result(self, beam: Beam, combinations: Combinations) -> SupportResult {
+fn Reaction.result(self, beam: Beam, combinations: CombinationSet) -> SupportResult {
   proved require @is_true_of(beam)
   claim result.index == @support
   claim result.is_true_of(beam, combinations) by {
-    envelope_is_true(result.force, @force, beam, combinations, :support_force(@support))
+    envelope_is_true(result.force, @force, beam, combinations.for_forces, :support_force(@support))
 
-    // The same goes for a fixed support's moment.
+    // The same goes for a fixed support's moment, and for the force in service.
     if (result.moment, @moment) is (some(envelope), some(moment)) {
-      envelope_is_true(envelope, moment, beam, combinations, :support_moment(@support))
+      envelope_is_true(envelope, moment, beam, combinations.for_forces, :support_moment(@support))
+    }
+
+    if result.service_force is some(envelope) {
+      service = combinations.for_service_uplift
+      envelope_is_true(envelope, @force, beam, service, :support_force(@support))
     }
   }
 
+  for_service = Combinations.of(combinations.for_service_uplift)
   SupportResult {
     index: @support,
     unfactored: unfactored(@force),
-    force: Envelope.of(@force, combinations),
-    moment: @moment.map(moment => Envelope.of(moment, combinations)),
+    force: Envelope.of(@force, combinations.for_forces),
+    moment: @moment.map(moment => Envelope.of(moment, combinations.for_forces)),
+    service_force: for_service.map(service => Envelope.of(@force, service)),
   }
 }

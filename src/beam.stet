@@ -1,5 +1,6 @@
 // A beam and its loads. Lengths are in m, forces in kN and stiffness in kN·m². Loads act downward.
 import ./ratio { Ratio }
+import ./rational { whole }
 import ./supports { Support, instability }
 import ./theory { position_of }
 
@@ -30,11 +31,13 @@ pub data Combination { name: Text, dead: Ratio, live: Ratio, use: Use = :strengt
 pub type Combinations = List<Combination> where it.size > 0
 
 // All of a file's combinations, and those that count for each quantity, in the file's order.
-// `for_forces` is for shear, moment and the supports.
+// `for_forces` is for shear, moment and the supports. `for_service_uplift` skips a service
+// combination with no dead load, as that's only part of a real loading.
 pub type CombinationSet {
   pub readonly all: List<Combination>,
   pub readonly for_forces: Combinations,
   pub readonly for_deflection: Combinations,
+  pub readonly for_service_uplift: List<Combination>,
 }
   claim @for_forces == @all.filter(each => each.use == :strength)
   claim @for_deflection
@@ -43,6 +46,8 @@ pub type CombinationSet {
     } else {
       @for_forces
     }
+  claim @for_service_uplift
+    == @all.filter(each => each.use == :service and each.dead.value() != whole(0))
 
 // Returns none if no combination is for strength.
 pub fn CombinationSet.of(all: [Combination]) -> CombinationSet? {
@@ -51,7 +56,12 @@ pub fn CombinationSet.of(all: [Combination]) -> CombinationSet? {
 
   strength = try Combinations.of(all.filter(each => each.use == :strength))
   service = Combinations.of(all.filter(each => each.use == :service))
-  CombinationSet { all, for_forces: strength, for_deflection: service else strength }
+  CombinationSet {
+    all,
+    for_forces: strength,
+    for_deflection: service else strength,
+    for_service_uplift: all.filter(each => each.use == :service and each.dead.sign() != 0),
+  }
 }
 
 // Span i runs from support i to support i + 1. An end or a joint that nothing holds has a `free`

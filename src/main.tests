@@ -338,7 +338,8 @@ fn expect_warnings_of_no_effect(loads: [Signs], strength: [Signs], service: [Sig
     }
   }
 
-  expect warnings_of(file) == expected
+  // An upward load may rightly bring the warning about supports too, which has its own tests.
+  expect warnings_of(file).filter(warning => warning != "{service_uplift}1") == expected
 }
 
 test "a type of load gets a warning exactly when it's there and has no effect" (

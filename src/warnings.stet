@@ -1,5 +1,5 @@
 // Finds the ways in which results that are right for a file may still make its beam look too safe.
-import ./analysis { Analysis }
+import ./analysis { Analysis, ever_pulls_down }
 import ./beam { Beam, Combination, Load, Span }
 import ./span_list
 
@@ -18,6 +18,12 @@ pub fn warnings_about(analysis: Analysis) -> List<Text> {
   if opposed.has(true) {
     spans = span_list.describe(opposed)
     warnings.push("upward and downward live loads only act together on these spans: {spans}")
+  }
+
+  pulling = uplift_only_in_service(analysis)
+  if pulling.has(true) {
+    supports = span_list.describe(pulling)
+    warnings.push("deflections apply only if these supports can pull down: {supports}")
   }
 
   warnings
@@ -51,4 +57,20 @@ fn left_out(beam: Beam, combinations: [Combination]) -> List<LoadKind> {
 // downward.
 fn has_opposed_live_loads(span: Span) -> Bool {
   span.live.any(load => load.sign() > 0) and span.live.any(load => load.sign() < 0)
+}
+
+// Says for each support whether it pulls down in service, and the uplift line leaves it out.
+fn uplift_only_in_service(analysis: Analysis) -> List<Bool> {
+  spec beam = analysis.beam
+  spec combinations = analysis.combinations
+  claim result.size == beam.supports.size
+  claim every support, is_named in result {
+    is_named
+      == (beam.supports[support] != :free
+        and ever_pulls_down(beam, combinations.for_service_uplift, support)
+        and not ever_pulls_down(beam, combinations.for_forces, support))
+  }
+
+  (in_service, in_uplift_line) = (analysis.service_uplift(), analysis.uplift())
+  List.filled_by(in_service.size, support => in_service[support] and not in_uplift_line[support])
 }

@@ -23,7 +23,7 @@ spec fn Reaction.is_true_of(self, beam: Beam) -> Bool {
 spec fn are_first_supports(
   results: [SupportResult],
   beam: Beam,
-  combinations: [Combination],
+  combinations: CombinationSet,
   count: Int,
 ) -> Bool {
   results.map(result => Int(result.index)) == real_supports(beam, count)
