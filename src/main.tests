@@ -741,6 +741,19 @@ test "so does a wrong option" with scenarios {
   expect run("two.beam --divisions 0", "") is CommandResult { exit_code: 2, stdout: "", .. }
 }
 
+fn wrong_divisions() -> CommandResult { refused(2, "--divisions must be 1 to 10000 (see --help)") }
+
+test "too many divisions are refused" with scenarios {
+  for count in [10001, 9999999999] {
+    expect run("- --summary --divisions {count}", cantilever) == wrong_divisions()
+  }
+}
+
+test "10000 divisions aren't too many" with scenarios {
+  expect run("- --summary --divisions 10000", report_file("zero_live_load.beam"))
+    == CommandResult { stdout: report_file("zero_live_load.summary.txt") }
+}
+
 // Every file that's accepted also has to pass the balance check.
 test "a damaged file is analyzed or refused, and never crashes" (position: u16, byte: u8?) {
   var bytes = copy two_spans.bytes
