@@ -754,6 +754,25 @@ test "10000 divisions aren't too many" with scenarios {
     == CommandResult { stdout: report_file("zero_live_load.summary.txt") }
 }
 
+// With an empty file, a count that's accepted costs nothing.
+test "a count of divisions is accepted exactly when it's 1 to 10000" (drawn: Int) with scenarios {
+  for count in [drawn, 0, 1, 10000, 10001] {
+    expect run("- --divisions {count}", "")
+      == if 1 <= count <= 10000 { refused(1, "there are no spans") } else { wrong_divisions() }
+  }
+}
+
+test "whatever else is given for --divisions, the message has the range" with scenarios {
+  value =
+    each(" 99999999999999999999", " -99999999999999999999", " 2.5", " 1e3", " ten", "=", "", " -x")
+  expect run("two.beam --divisions{value}", "") == wrong_divisions()
+}
+
+test "other wrong options keep their own messages" with scenarios {
+  expect run("two.beam --divisions 2 --decimals ten", "")
+    == refused(2, "--decimals has to be an integer (see --help)")
+}
+
 // Every file that's accepted also has to pass the balance check.
 test "a damaged file is analyzed or refused, and never crashes" (position: u16, byte: u8?) {
   var bytes = copy two_spans.bytes
