@@ -6,7 +6,7 @@ import io
 import system
 import ./analysis { analyze }
 import ./beam_file { Mistake }
-import ./points { Divisions }
+import ./points { Divisions, max_divisions }
 import ./report { Decimals, Report }
 import ./supports { Instability }
 
@@ -62,6 +62,12 @@ fn complain(failure: Failure, message: Str) -> u8 {
   io.report(failure.exit_code, "envelope: {system.unquoted_line(message)}")
 }
 
+// cli's own message leaves out the range unless the value can be read as an Int.
+fn report_options(error: cli.Error) -> u8 {
+  if "{error.name}" != "--divisions" { return cli.report(error) }
+  cli.report(cli.invalid("envelope", "--divisions must be 1 to {max_divisions}"))
+}
+
 fn explain(movement: Instability) -> Text {
   match movement {
     :drops => "the beam can drop freely, as every support is free. "
@@ -72,7 +78,7 @@ fn explain(movement: Instability) -> Text {
 }
 
 fn main() -> u8 {
-  options = cli.read<Options>("envelope") catch e { return cli.report(e) }
+  options = cli.read<Options>("envelope") catch e { return report_options(e) }
   bytes = io.reader_or_stdin(options.file.path()).read_all() catch e {
     return complain(:unreadable, "{e}")
   }

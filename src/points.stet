@@ -3,7 +3,8 @@ import ./beam { Span }
 import ./ratio { Ratio }
 import ./section { Side }
 
-pub type Divisions = Int where it >= 1
+pub const max_divisions = 10000
+pub type Divisions = Int where 1 <= it <= max_divisions
 
 // `is_at_jump` marks the two points on either side of a point load.
 pub data Point { offset: Ratio, side: Side, is_at_jump: Bool = false }
