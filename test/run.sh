@@ -70,6 +70,15 @@ run 4 timeout 15 "$PROGRAM" hundred.beam
 run 4 timeout 15 "$PROGRAM" hundred.beam --summary
 cmp shortened out
 
+# The most divisions, on three spans. Each has 10,001 rows in each of three tables, as its peaks are
+# among them.
+{ head -n 10 equal.beam | sed 's/span 6/span 10/'; echo 'combination L live 1'; } > three.beam
+run 0 timeout 20 "$PROGRAM" three.beam --divisions 10000
+[ "$(grep -cE '^ +[1-3] +[0-9]+\.[0-9]{3} ' out)" = 90009 ]
+run 2 timeout 5 "$PROGRAM" three.beam --divisions 9999999999
+has err '--divisions must be 1 to 10000'
+[ ! -s out ]
+
 # No search could walk along these spans. The overhang's highest moment is zero all the way, and the
 # first span's is wL²/8, at its middle.
 cat > long.beam <<END
