@@ -1,10 +1,7 @@
 # Notes
 
 ## Open questions
-- Should `--summary` keep the uplift line? Its ticket asks for just the opening tables, and doesn't
-  mention that line. But rule 7 must always hold, and the peaks and limits don't apply to a beam that
-  lifts off. So when a support has to pull down, and only then, a summary ends with a blank line and
-  the uplift line. Leaving it out would need an exception to rule 7.
+None.
 
 ## Rules that must always hold
 In rules 1, 2, 7 and 8, a combination is one that counts for that quantity. If a file has service
@@ -59,6 +56,7 @@ combinations, they alone count for deflection, and the others alone for everythi
   can change a worst deflection very slightly.
 - A limit that's given twice gets two rows.
 - There's one kind of live load. All of it on one span comes and goes together, under one multiplier.
+- A live point load stays where it's given. A wheel or a hoist needs a run for each place.
 - A point load at the very end of a span comes and goes with that span. The shear in a span's first
   and last rows is taken just inside it, so it leaves out a load that goes straight into the support.
 - The warnings about loads go by each load as it's written. One that isn't zero counts even if
@@ -70,6 +68,7 @@ combinations, they alone count for deflection, and the others alone for everythi
 - Only the first mistake in a file is reported.
 - A file is UTF-8, comments included. A line ends at LF, CR LF or a lone CR. Any other control
   character but a tab is a mistake, and so are Unicode's line and paragraph separators.
+- A file's last line needs no line break.
 - Any kind of space parts two words, even a no-break one.
 - A number has at most 5,000 digits, and an exponent from -999 to 999.
 - Printed values are rounded to the nearest, with ties away from zero, so the printed support forces

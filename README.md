@@ -37,9 +37,9 @@ A span can have any number of loads of either type. Its live loads are all prese
 The beam needs one fixed support, or two that are pins or rollers.
 
 A file needs a `combination` line. If it has `service` lines too, they alone count for deflection,
-and the others alone for shear, moment, the supports and uplift. The Combinations table then says
-which are which. A limit names a service combination from an earlier line, which can have any number
-of them.
+and the others alone for shear, moment, the supports and the uplift line. The Combinations table
+then says which are which. A limit names a service combination from an earlier line, which can have
+any number of them.
 
 Dead load is permanent, and is never patterned: its multiplier applies to all spans at once. **That
 can hide uplift behind an overhang,** under a code that varies it from span to span. With 10 kN/m on
@@ -56,7 +56,7 @@ x is from the beam's left end.
        1   0.000    15.693  relief       2              -83.633  ULS          1,3
 
 - The points are the ends of 10 equal divisions of each span, and wherever a load acts, starts or
-  stops.
+  stops. `--divisions` sets their number, from 1 to 10000. Anything else is a wrong option.
 - Each span also has a point at its highest and its lowest moment, and the same for deflection.
   These are the worst among the points above and every whole millimeter from the beam's left end, or
   the leftmost in a tie. The worst shear is always at one of the points above. So whatever
@@ -66,6 +66,25 @@ x is from the beam's left end.
 - If a support's lowest force is below zero, a line under the support forces names it. A beam that
   only rests on that support would lift off, and then the results don't apply.
 - `2-5` means spans 2 to 5, and `1,3,..,99` means every other span from 1 to 99.
+
+Results can be right for the file and still look too safe. Each of these lines that applies is
+printed under the Combinations table, in this order. They change no value and no exit code.
+
+    Warning: shear, moment and support forces leave out the dead load.
+    Warning: shear, moment and support forces leave out the live load.
+    Warning: deflections leave out the dead load.
+    Warning: deflections leave out the live load.
+    Warning: upward and downward live loads only act together on these spans: 2-4
+    Warning: deflections apply only if these supports can pull down: 1,5
+
+- A type of load is left out if the beam has one that isn't zero, and every combination that counts
+  for those results multiplies it by 0.
+- The fifth line lists each span with a live load above zero and one below, whatever their places
+  and the multipliers. Either may be worse by itself, as people are without wind, so run each alone.
+- The last lists each support that some service combination and arrangement needs to pull down,
+  unless the uplift line names it. It goes by the force before rounding, and exactly zero isn't
+  pulling. A service combination whose dead multiplier is 0 is skipped, as it's only part of a real
+  loading.
 
 If there are limits, their table follows the peaks.
 
@@ -84,10 +103,10 @@ If there are limits, their table follows the peaks.
   most 1.
 
 `--summary` prints a short report, for trying out sections. It has just the opening tables:
-Combinations, Peaks, and Deflection limits if the file has any. Their values, and the exit code, are
-the same as for the full report with those options. The peaks are chosen among the same points,
-though those aren't listed, so it takes about as long. If a support has to pull down, the summary
-ends with the uplift line, since its results don't apply to a beam that lifts off.
+Combinations, Peaks, and Deflection limits if the file has any. Their values, the warnings and the
+exit code are the same as for the full report with those options. The peaks are chosen among the
+same points, though those aren't listed, so it takes about as long. If the full report has an uplift
+line, the summary ends with it, since its results don't apply to a beam that lifts off.
 
 There's no limit on spans, but time grows with the cube of their number. With no two spans alike,
 100 take under a second, 400 take 25 seconds, and 550 take 70 seconds and 250 MB. Lengths and
@@ -96,20 +115,25 @@ with the square of the loads on one span: 1,000 take 5 seconds, and 3,000 take 3
 counts only by its digits, so even one of 1e999 m takes under two seconds. Limits on three
 combinations make a run take 1.3 to 2.5 times as long, so 100 spans take just over a second.
 
+Time and memory grow with the divisions too. With 10000, one span takes 0.3 seconds, 10 take 4
+seconds and 230 MB, and 50 take 46 seconds and 2.3 GB. So hundreds could still fill the memory.
+
 ## How far to trust it
 **Proved,** for any number of spans, of the exact results before they're rounded and printed
 - Under any combination and any arrangement of live load, the results come from a solution of beam
   theory that obeys the supports, and there's no other such solution. It has no deflection at a pin,
   a roller or a fixed support, no slope at a fixed one, no jump in slope or deflection at a joint,
   and no force or moment where a support can't supply one.
-- Shear, moment, the supports and uplift go by the `combination` lines. Deflection goes by the
-  `service` lines, or by the `combination` lines if the file has no `service` line. The next two
+- Shear, moment, the supports and the uplift line go by the `combination` lines. Deflection goes by
+  the `service` lines, or by the `combination` lines if the file has no `service` line. The next two
   rules count just those combinations.
 - No combination and no arrangement goes outside an envelope, and the named ones give exactly its
   values. That covers shear, moment and deflection at each reported point, and the force at every
   support that isn't free, with its moment if it's fixed.
 - A support is picked for the uplift line exactly when some combination and arrangement needs it to
   pull down.
+- A support is picked for the last warning exactly when it isn't picked for the uplift line, and
+  some arrangement needs it to pull down under a service combination whose dead multiplier isn't 0.
 - In a limit's row, the named spans give exactly `worst` at that x, under the limit's combination,
   and no arrangement gives a larger deflection at that x.
 - Each bay runs between the right supports, and is allowed what its limit says. A row passes exactly
@@ -126,10 +150,10 @@ program picks. They don't say that those include the worst place in a span or a 
 and a limit's `ok` depend on. Reading the file, printing the report and the exit code are only
 tested too.
 
-The claims are in src/analysis.stet, src/beam.stet, src/limits.stet and src/supports.stet. "Beam
-theory" means the formulas of Macaulay's method in src/theory.stet, which are stated there and not
-derived. The proofs rely on Stet's library of big integers, and say nothing about a run that stops
-without results.
+The claims are in src/analysis.stet, src/beam.stet, src/limits.stet, src/supports.stet and
+src/warnings.stet. "Beam theory" means the formulas of Macaulay's method in src/theory.stet, which
+are stated there and not derived. The proofs rely on Stet's library of big integers, and say nothing
+about a run that stops without results.
 
 **Checked on every run**
 - The support forces and moments balance the loads exactly, under every combination and arrangement.
@@ -156,7 +180,10 @@ without results.
 - Choosing the other points and the Peaks table's rows, rounding and printing. Every row of the
   printed report is compared with that model, on generated beams of up to five spans and on ones of
   24 unequal spans.
-- That a summary has the full report's opening tables, uplift line, messages and exit code. The two
-  are compared on generated beams of up to five spans, and on one of 100.
+- The first five warnings, and printing all six. Generated reports' warnings are compared with the
+  model's. On generated cantilevers, a type of load is warned of exactly when it has no effect. On
+  generated simple spans with no warning, no live load gives a worse peak moment by itself.
+- That a summary has the full report's opening tables, warnings, uplift line, messages and exit
+  code. The two are compared on generated beams of up to five spans, and on one of 100.
 - Which combination or point is named in a tie, and that a span with no effect isn't listed.
 - Reading the file and the options, the exit codes, and the messages for mistakes and unstable beams.

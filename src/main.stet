@@ -28,7 +28,7 @@ import ./supports { Instability }
 //
 // A file needs a combination line. A service line is written in the same way, with a name of its
 // own. If there are any, deflections come from the service combinations alone, and shear, moment,
-// support forces and uplift from the others alone.
+// support forces and the uplift line from the others alone.
 //
 // `limit NAME span/N` or `limit NAME D mm` names a service combination from an earlier line. Each
 // limit is checked on every bay: the spans from one support that isn't free to the next, or an
@@ -39,9 +39,16 @@ import ./supports { Instability }
 // allowed, rounded up. If any row FAILS, the table ends with a factor to multiply every EI by to
 // meet all limits, the report is still printed, and the exit code is 4.
 //
+// A Warning line under the Combinations table changes no value and no exit code. It says that:
+// - shear, moment and support forces, or deflections, leave out the dead or the live load. The beam
+//   has such a load, but every combination that counts for those results multiplies it by 0.
+// - some spans have both upward and downward live loads, which only act together.
+// - deflections apply only if some supports can pull down. A service combination whose dead
+//   multiplier isn't 0 needs them to, and the uplift line doesn't name them.
+//
 // --summary prints just the report's opening tables: Combinations, Peaks and any Deflection limits.
-// If a support has to pull down, the uplift line follows them. The values and the exit code are the
-// same as for the full report.
+// If a support has to pull down, the uplift line follows them. The values, the warnings and the
+// exit code are the same as for the full report.
 data Options {
   file: cli.FileOrDash,
   divisions: Divisions = 10,  // report at the ends of N equal parts of each span

@@ -292,6 +292,13 @@ test "the help describes --summary" with scenarios {
   for words in ["  --summary  ", "opening tables", "uplift line"] { expect help.contains(words) }
 }
 
+test "the help describes the warnings and the range of --divisions" with scenarios {
+  help = run("--help", "").stdout
+  for words in ["Warning", "leave out", "only act together", "can pull down", "1 to 10000"] {
+    expect help.contains(words)
+  }
+}
+
 test "results that leave out the live load get a warning" with scenarios {
   name = each("forces_without_live", "deflections_without_live")
   expect run("- --summary", report_file("{name}.beam"))
