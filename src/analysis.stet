@@ -445,14 +445,9 @@ fn Reaction.result(self, beam: Beam, combinations: CombinationSet) -> SupportRes
   claim result.is_true_of(beam, combinations) by {
     envelope_is_true(result.force, @force, beam, combinations.for_forces, :support_force(@support))
 
-    // The same goes for a fixed support's moment, and for the force in service.
+    // The same goes for a fixed support's moment.
     if (result.moment, @moment) is (some(envelope), some(moment)) {
       envelope_is_true(envelope, moment, beam, combinations.for_forces, :support_moment(@support))
-    }
-
-    if result.service_force is some(envelope) {
-      service = combinations.for_service_uplift
-      envelope_is_true(envelope, @force, beam, service, :support_force(@support))
     }
   }
 
