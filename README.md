@@ -16,8 +16,8 @@ as the file to read standard input.
 
 ## The file
 Describe the beam from left to right, with a support at each end of every span. Units are kN and m,
-and EI is in kN·m². Loads are positive downward. Indentation is optional, and `#` starts a
-comment.
+and EI is in kN·m². Loads are positive downward. Indentation is optional, `#` starts a
+comment, and the last line needs no line break.
 
     support fixed                       # pin, roller, fixed or free
     span 6 EI 42000
@@ -45,6 +45,9 @@ Dead load is permanent, and is never patterned: its multiplier applies to all sp
 can hide uplift behind an overhang,** under a code that varies it from span to span. With 10 kN/m on
 a 4 m span and a 3.8 m overhang, the far support carries at least 1.8 kN under multipliers of 0.9
 and 1.1. With 0.9 on the span and 1.1 on the overhang, it would have to pull down with 1.9 kN.
+
+**A live point load stays where it's given,** so a wheel or a hoist needs a run for each place. On a
+simple 6 m span, 100 kN at the middle gives 50 kN of shear, and at 0.1 m it gives 98.333 kN.
 
 ## The report
 It has the peaks, the support forces and their balance, and a table each for shear, moment and
