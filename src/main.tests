@@ -1,33 +1,11 @@
 // These tests run the real main on a simulated machine.
-import server/scenarios { CommandResult, run_command }
+import server/scenarios { CommandResult }
+import ./end_to_end/command {
+  cantilever, expect_owners_answer, refused, report_file, reports, run, two_spans,
+}
 import ./expected { Expected, Limits, Mesh, Multipliers }
 import ./model { ShortSketch, Sketch, SketchLoad, SketchSpan, long_sketch }
 import ./printed { read_number, read_spans, read_tables }
-
-// With w = 10 kN/m and L = 4 m on two equal spans, the textbook's values for each span's load are
-// -wL²/16 = -10 over the middle support, and 7wL/16, 10wL/16 and -wL/16 at the three supports.
-const two_spans = """
-  support pin
-  span 4 EI 1000
-    dead uniform 10
-    live uniform 10
-  support roller
-  span 4 EI 1000
-    dead uniform 10
-    live uniform 10
-  support roller
-  combination full dead 1 live 2
-  combination light dead 0.5
-  """
-
-fn run(arguments: Str, input: Str) -> CommandResult {
-  var result = CommandResult {}
-  scenarios.run(main, autostart: false, files: [("two.beam", two_spans)], () => {
-    result = run_command(arguments, input: input)
-  })
-
-  result
-}
 
 test "the whole report on two equal spans" with scenarios {
   expected = """
@@ -146,12 +124,6 @@ test "in a tie between a point and a millimeter, the leftmost is the peak" with 
   }
 }
 
-const reports = embed "../test/reports/"
-
-fn report_file(name: Str) -> Text {
-  reports.first_where(file => file.0 == name)?.1.utf8() else panic("there's no such file")
-}
-
 test "the owner's examples give the owner's reports" with scenarios {
   (name, arguments) = each(
     ("partial_load", "-"),
@@ -165,8 +137,7 @@ test "the owner's examples give the owner's reports" with scenarios {
     ("creep", "- --divisions 1"),
   )
 
-  expect run(arguments, report_file("{name}.beam"))
-    == CommandResult { stdout: report_file("{name}.txt") }
+  expect_owners_answer(name, arguments)
 }
 
 test "so do those with limits, which exit with 4 if one fails" with scenarios {
@@ -178,8 +149,7 @@ test "so do those with limits, which exit with 4 if one fails" with scenarios {
     ("tied_deflections", "- --divisions 1", 0),
   )
 
-  expect run(arguments, report_file("{name}.beam"))
-    == CommandResult { exit_code: u8(exit_code), stdout: report_file("{name}.txt") }
+  expect_owners_answer(name, arguments, exit_code)
 }
 
 test "a mistake in a limit gets its line and no results" with scenarios {
@@ -255,8 +225,7 @@ test "the owner's examples give the owner's summaries" with scenarios {
     ("twelve_spans", "- --summary", 0),
   )
 
-  expect run(arguments, report_file("{name}.beam"))
-    == CommandResult { exit_code: u8(exit_code), stdout: report_file("{name}.summary.txt") }
+  expect_owners_answer(name, arguments, exit_code)
 }
 
 test "--summary takes no value, and may stand before or after a file's name" with scenarios {
@@ -300,9 +269,7 @@ test "the help describes the warnings and the range of --divisions" with scenari
 }
 
 test "results that leave out the live load get a warning" with scenarios {
-  name = each("forces_without_live", "deflections_without_live")
-  expect run("- --summary", report_file("{name}.beam"))
-    == CommandResult { stdout: report_file("{name}.summary.txt") }
+  expect_owners_answer(each("forces_without_live", "deflections_without_live"), "- --summary")
 }
 
 // Returns the full report's warnings, after checking that the summary has the same ones.
@@ -375,8 +342,7 @@ test "a load counts as left out even if it's tiny, canceled or right on a suppor
 }
 
 test "live loads that cancel each other get a warning" with scenarios {
-  expect run("- --divisions 1", report_file("people_and_wind.beam"))
-    == CommandResult { stdout: report_file("people_and_wind.txt") }
+  expect_owners_answer("people_and_wind", "- --divisions 1")
 }
 
 const opposed = "upward and downward live loads only act together on these spans:"
@@ -416,14 +382,13 @@ test "only live loads on one span oppose, whatever their places and multipliers"
 }
 
 test "a support that only pulls down in service gets a warning" with scenarios {
-  (name, arguments, ending, exit_code) = each(
-    ("service_uplift", "- --divisions 1", "txt", 0),
-    ("zero_service_force", "- --summary", "summary.txt", 0),
-    ("four_warnings", "- --summary", "summary.txt", 4),
+  (name, arguments, exit_code) = each(
+    ("service_uplift", "- --divisions 1", 0),
+    ("zero_service_force", "- --summary", 0),
+    ("four_warnings", "- --summary", 4),
   )
 
-  expect run(arguments, report_file("{name}.beam"))
-    == CommandResult { exit_code: u8(exit_code), stdout: report_file("{name}.{ending}") }
+  expect_owners_answer(name, arguments, exit_code)
 }
 
 const service_uplift = "deflections apply only if these supports can pull down: "
@@ -661,9 +626,6 @@ test "so it does for each of the owner's beams" with scenarios {
   }
 }
 
-const cantilever =
-  "support fixed\nspan 1 EI 1000\ndead point 1 at 1\nsupport free\ncombination D dead 1"
-
 // Returns the rows of the report's last table.
 fn deflections(arguments: Str) -> List<List<Text>> {
   read_tables(run(arguments, cantilever).stdout).last()?.rows else panic("there's no report")
@@ -710,10 +672,6 @@ test "values are right to the last of 999 decimals" with scenarios {
   expect run("- --decimals 1000", cantilever) is CommandResult { exit_code: 2, stdout: "", .. }
 }
 
-fn refused(exit_code: u8, message: Str) -> CommandResult {
-  CommandResult { exit_code, stderr: "envelope: {message}\n" }
-}
-
 test "a beam that can drop gets an explanation and no results" with scenarios {
   expect run("-", two_spans.replace("pin", "free").replace("roller", "free")) == refused(
     1,
@@ -757,8 +715,7 @@ test "too many divisions are refused" with scenarios {
 }
 
 test "10000 divisions aren't too many" with scenarios {
-  expect run("- --summary --divisions 10000", report_file("zero_live_load.beam"))
-    == CommandResult { stdout: report_file("zero_live_load.summary.txt") }
+  expect_owners_answer("zero_live_load", "- --summary --divisions 10000")
 }
 
 // With an empty file, a count that's accepted costs nothing.
