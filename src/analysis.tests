@@ -206,7 +206,7 @@ test "a span's rows have the peaks that trying every millimeter finds" (
   expect_peaks(file, sixths, divisions)
 }
 
-test "so they do when every span has both types of load" (
+test "a span's rows have the true peaks when every span has both types of load" (
   seed: u64,
   sixths: Sixths,
   divisions: FewDivisions,
@@ -215,7 +215,7 @@ test "so they do when every span has both types of load" (
   expect_peaks(long_sketch(6, seed).file() + combinations, sixths, divisions)
 }
 
-test "and when deflection has combinations of its own" (
+test "a span's rows have the true peaks when deflection has combinations of its own" (
   seed: u64,
   multipliers: [Multipliers; 3],
   sixths: Sixths,

@@ -25,7 +25,7 @@ fn balances(force: Effect, moment: Effect) -> Bool {
 
 test "the right reactions balance" { expect balances(parts(12, 5), parts(36, 35)) }
 
-test "a wrong force or a wrong moment doesn't, however small the error" {
+test "a wrong force or a wrong moment doesn't balance, however small the error" {
   error = Effect.of_dead(Ratio(1, 1_000_000_000_000_000_000))
   expect not balances(parts(12, 5).plus(error), parts(36, 35))
   expect not balances(parts(12, 5), parts(36, 35).plus(error))

@@ -77,13 +77,13 @@ test "a mistake is reported with its line" {
   expect_mistake("backward", "ULS", 12, "already a combination named `ULS`")
 }
 
-test "so is a distance past the span's end, a backward range or a name that's used again later" {
+test "a distance past the span's end, a backward range and a name that's used again are mistakes" {
   expect_mistake("to 1.5", "to 1.6", 8, "outside the span")
   expect_mistake("from 0.5 to 1.5", "from 1.5 to 0.5", 8, "must be less than")
   expect_mistake("combination L", "combination ULS", 14, "already a combination named `ULS`")
 }
 
-test "so is a name that differs from another only by a mark that isn't printed" {
+test "a name that differs from another only by a mark that isn't printed is a mistake" {
   expect_mistake("backward", "ULS\u{200e}", 12, "already a combination named")
 }
 
@@ -118,7 +118,7 @@ test "a limit names a service combination from an earlier line" {
   expect_mistake("service SLS", "limit SLS 1 mm\nservice SLS", 15, "on an earlier line")
 }
 
-test "it finds that name whatever is invisible in it, and however an accent was typed" {
+test "a limit finds its combination despite invisible marks, however an accent was typed" {
   lines = "\nservice \u{e9}t\u{e9} live 1\nlimit e\u{301}t\u{200e}e\u{301} 1 mm"
   expect parse(sample + lines).limits[2].combination.name == "\u{e9}t\u{e9}"
 }
@@ -193,7 +193,7 @@ test "a comment doesn't hide the next line, however lines end" {
   }
 }
 
-test "nor does it hide a load after a line separator, which a word processor may leave" {
+test "a comment doesn't hide a load after a line separator, which a word processor may leave" {
   expect_mistake("main span\n", "main span\u{2028}", 3, "U+2028")
 }
 

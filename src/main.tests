@@ -140,7 +140,8 @@ test "the owner's examples give the owner's reports" with scenarios {
   expect_owners_answer(name, arguments)
 }
 
-test "so do those with limits, which exit with 4 if one fails" with scenarios {
+test "the owner's examples with limits give the owner's reports, and exit with 4 if one fails"
+    with scenarios {
   (name, arguments, exit_code) = each(
     ("one_limit_fails", "- --divisions 2", 4),
     ("floor_with_limits", "- --divisions 1", 0),
@@ -324,7 +325,8 @@ test "a type of load gets a warning exactly when it's there and has no effect" (
   expect_warnings_of_no_effect(loads, strength, service.filter_map(signs => signs))
 }
 
-test "so it does for each way to leave out a load or a multiplier" with scenarios {
+test "each way to leave out a load or a multiplier gets just the warnings that are due"
+    with scenarios {
   ways = [(0, 0), (0, 1), (1, 0), (-1, -1)].map(((dead, live)) => Signs { dead, live })
   for loads in ways {
     for strength in ways {
@@ -425,8 +427,9 @@ test "each support that pulls down in service is named once, and no other is war
   expect_pulling_supports_named(beam, strength, service.filter_map(pair => pair))
 }
 
-test "so it is when a service combination's dead multiplier is low, zero or negative" (seed: u64)
-    with scenarios {
+test "the right supports are warned of when a service dead multiplier is low, zero or negative" (
+  seed: u64,
+) with scenarios {
   for dead in [2, 0, -1] {
     service = [Multipliers { dead: 10, live: 0 }, Multipliers { dead, live: 10 }]
     expect_pulling_supports_named(
@@ -464,7 +467,7 @@ test "every cell of the report is what the model gives" (
 }
 
 // A quick run tries few generated beams, so this one has all that two equal spans lack.
-test "so it is with overhangs, a joint, a fixed support and unequal spans and loads"
+test "the report matches the model with overhangs, a joint, a fixed support and unequal spans"
     with scenarios {
   dead = SketchLoad { is_live: false, amount: 5, one_end: 0, other_end: 4 }
   partial = SketchLoad { is_live: true, amount: 3, one_end: 1, other_end: 4 }
@@ -485,13 +488,14 @@ test "so it is with overhangs, a joint, a fixed support and unequal spans and lo
   expect_report(Expected.of(sketch, combinations, each(Mesh.all)) else panic("it's stable"))
 }
 
-test "so it is on 24 unequal spans with mixed supports" (seed: u64) with scenarios {
+test "the report matches the model on 24 unequal spans with mixed supports" (seed: u64)
+    with scenarios {
   set_time_limit(120s)
   combinations = [Multipliers { dead: 14, live: 16 }, Multipliers { dead: 9, live: -3 }]
   expect_report(Expected.of(long_sketch(24, seed), combinations, :halves) else panic("it's stable"))
 }
 
-test "so it is with service combinations among the others" (
+test "the report matches the model with service combinations among the others" (
   seed: u64,
   combinations: [Multipliers; 2],
   service: [Multipliers; 2],
@@ -501,7 +505,7 @@ test "so it is with service combinations among the others" (
   expect_report(expected.with_service(service))
 }
 
-test "so it is with limits on those" (
+test "a report with limits matches the model" (
   sketch: ShortSketch,
   service: [Multipliers; 2],
   limits: Limits,
@@ -512,7 +516,10 @@ test "so it is with limits on those" (
   expect_report(expected.with_service(service).with_limits(limits))
 }
 
-test "and when every span has both types of load" (seed: u64, limits: Limits) with scenarios {
+test "a report with limits matches the model when every span has both types of load" (
+  seed: u64,
+  limits: Limits,
+) with scenarios {
   set_time_limit(120s)
   expected = Expected.of(long_sketch(5, seed), [Multipliers { dead: 14, live: 16 }], :ends)
     else panic("it's stable")
@@ -618,7 +625,7 @@ test "a summary has the full report's values, messages and exit code" (
   expect_summary("- --divisions {divisions} --decimals {decimals}", file)
 }
 
-test "so it does for each of the owner's beams" with scenarios {
+test "each of the owner's beams has a summary that agrees with its full report" with scenarios {
   for (name, _) in reports {
     if name.ends_with(".beam") {
       expect_summary("- --divisions 3 --decimals 5", report_file(name))
@@ -680,7 +687,8 @@ test "a beam that can drop gets an explanation and no results" with scenarios {
   )
 }
 
-test "so does a beam that can pivot, even if its loads are even about the pivot" with scenarios {
+test "a beam that can pivot gets an explanation and no results, even under even loads"
+    with scenarios {
   seesaw = two_spans.replace("pin", "free").replace("roller\ncombination", "free\ncombination")
   expect run("-", seesaw) == refused(
     1,
@@ -702,7 +710,7 @@ test "a missing file exits with 2" with scenarios {
   expect run("x", "") == refused(2, "\"x\": no such file or folder")
 }
 
-test "so does a wrong option" with scenarios {
+test "a wrong option exits with 2" with scenarios {
   expect run("two.beam --divisions 0", "") is CommandResult { exit_code: 2, stdout: "", .. }
 }
 
@@ -726,13 +734,13 @@ test "a count of divisions is accepted exactly when it's 1 to 10000" (drawn: Int
   }
 }
 
-test "whatever else is given for --divisions, the message has the range" with scenarios {
+test "a value of --divisions that can't be read gets a message with the range" with scenarios {
   value =
     each(" 99999999999999999999", " -99999999999999999999", " 2.5", " 1e3", " ten", "=", "", " -x")
   expect run("two.beam --divisions{value}", "") == wrong_divisions()
 }
 
-test "other wrong options keep their own messages" with scenarios {
+test "a wrong option other than --divisions keeps its own message" with scenarios {
   expect run("two.beam --divisions 2 --decimals ten", "")
     == refused(2, "--decimals has to be an integer (see --help)")
 }

@@ -27,7 +27,7 @@ test "decimals are read exactly" {
   expect Ratio.parse("1e999") is not none
 }
 
-test "anything else isn't a number" {
+test "text that isn't a plain decimal isn't read as a number" {
   text =
     each("", ".", "-", "e3", "1e", "1,5", "1.2.3", ".-5", "1e1.5", "nan", "inf", "6m", "1e1000")
   expect Ratio.parse(text) is none
