@@ -1,10 +1,8 @@
 import ./beam { Load, Span }
 import ./beam_file
+import ./drawn { FewDivisions, Multipliers, combination_lines, tenths }
 import ./envelope { Extreme }
 import ./model { ShortSketch, Solution, Spot, is_close, long_sketch }
-
-type Tenths = Int where -10 <= it <= 16
-type Multipliers { dead: Tenths, live: Tenths }
 
 fn Ratio.float(self) -> F64 {
   @numerator.divide_to_float(@denominator) else panic("too large")
@@ -41,16 +39,11 @@ test "every envelope is what solving each pattern by itself gives" (
   multipliers: [Multipliers; 2],
 ) {
   if sketch.solve(1.0, 1.0, 0) is none { return }
-  var file = sketch.file(), trials = List<List<Solution>>()
-  for index, pair in multipliers {
-    (dead, live) = (F64(pair.dead) / 10.0, F64(pair.live) / 10.0)
-    file.add("combination c{index} dead {dead} live {live}\n")
-    trials.push(List.filled_by(1 << sketch.spans.size, pattern => {
-      sketch.solve(dead, live, pattern) else panic("it's stable")
-    }))
-  }
+  trials = multipliers.map(pair => List.filled_by(1 << sketch.spans.size, pattern => {
+    sketch.solve(tenths(pair.dead), tenths(pair.live), pattern) else panic("it's stable")
+  }))
 
-  analysis = analyze_file(file, 6)
+  analysis = analyze_file(sketch.file() + combination_lines(multipliers), 6)
   expect analysis.spans.size == sketch.spans.size
   for span, results in analysis.spans {
     for result in results {
@@ -110,7 +103,6 @@ test "spans that differ by many orders of magnitude lose no accuracy" {
 // The length of a sketch's unit, in sixths of a millimeter. Its supports and loads then fall both
 // on and off whole millimeters, and some of its spans are shorter than one.
 type Sixths = Int where 1 <= it <= 48
-type FewDivisions = Int where 1 <= it <= 4
 
 // The same beam, so small that every millimeter of it can be tried.
 fn miniature(beam: Beam, sixths: Sixths) -> Beam {
@@ -198,12 +190,7 @@ test "a span's rows have the peaks that trying every millimeter finds" (
   divisions: FewDivisions,
 ) {
   if sketch.solve(1.0, 1.0, 0) is none { return }
-  var file = sketch.file()
-  for index, pair in multipliers {
-    file.add("combination c{index} dead {pair.dead}e-1 live {pair.live}e-1\n")
-  }
-
-  expect_peaks(file, sixths, divisions)
+  expect_peaks(sketch.file() + combination_lines(multipliers), sixths, divisions)
 }
 
 test "a span's rows have the true peaks when every span has both types of load" (
@@ -221,12 +208,7 @@ test "a span's rows have the true peaks when deflection has combinations of its 
   sixths: Sixths,
   divisions: FewDivisions,
 ) {
-  var file = long_sketch(4, seed).file()
-  for index, pair in multipliers {
-    keyword = if index == 1 { "combination" } else { "service" }
-    file.add("{keyword} c{index} dead {pair.dead}e-1 live {pair.live}e-1\n")
-  }
-
+  file = long_sketch(4, seed).file() + combination_lines(multipliers, service: [0, 2])
   expect_peaks(file, sixths, divisions)
 }
 

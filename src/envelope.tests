@@ -1,7 +1,7 @@
 type Part = Int where -6 <= it <= 6
 type Parts = List<Part> where it.size <= 6
-type Tenths = Int where -15 <= it <= 20
-type Multipliers { dead: Tenths, live: Tenths }
+type WideTenths = Int where -15 <= it <= 20
+type WideMultipliers { dead: WideTenths, live: WideTenths }
 
 fn in_sevenths(dead: Int, live: [Int]) -> Effect {
   Effect {
@@ -18,8 +18,8 @@ fn combination(dead_tenths: Int, live_tenths: Int) -> Combination {
 test "the envelope is what trying every pattern gives" (
   dead: Part,
   live: Parts,
-  first: Multipliers,
-  others: List<Multipliers>,
+  first: WideMultipliers,
+  others: List<WideMultipliers>,
 ) {
   multipliers = [first] + others
   var values = List<Int>()

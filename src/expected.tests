@@ -1,9 +1,7 @@
 // Checks every cell of a printed report against the stiffness model.
+import ./drawn { Multipliers, tenths }
 import ./model { Cut, Sketch, Solution, Spot, is_close }
 import ./printed { Table, read_number, read_spans, read_tables }
-
-pub type Tenths = Int where -10 <= it <= 16
-pub data Multipliers { dead: Tenths, live: Tenths }
 
 // A sketch's loads are at the quarters of its spans, and so are the ends of these divisions.
 pub table Mesh | divisions: Int {
@@ -67,8 +65,7 @@ pub fn Expected.arguments(self) -> Text { "- --divisions {@mesh.divisions} --dec
 pub fn Expected.file(self) -> Text {
   var file = @sketch.file()
   for Named { name, pair, is_service } in @combinations {
-    keyword = if is_service { "service" } else { "combination" }
-    file.add("{keyword} {name} dead {tenths(pair.dead)} live {tenths(pair.live)}\n")
+    file.add(pair.line(name, is_service))
     if is_service and @limits is some(limits) {
       file.add("limit {name} span/{limits.divisor}\nlimit {name} {limits.millimeters} mm\n")
     }
@@ -76,8 +73,6 @@ pub fn Expected.file(self) -> Text {
 
   file
 }
-
-fn tenths(count: Int) -> F64 { F64(count) / 10.0 }
 
 pub fn Expected.check(self, report: Str) {
   var tables = read_tables(report)

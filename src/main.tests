@@ -1,9 +1,10 @@
 // These tests run the real main on a simulated machine.
 import server/scenarios { CommandResult }
+import ./drawn { FewDivisions, Multipliers }
 import ./end_to_end/command {
   cantilever, expect_owners_answer, refused, report_file, reports, run, two_spans,
 }
-import ./expected { Expected, Limits, Mesh, Multipliers }
+import ./expected { Expected, Limits, Mesh }
 import ./model { ShortSketch, Sketch, SketchLoad, SketchSpan, long_sketch }
 import ./printed { read_number, read_spans, read_tables }
 
@@ -657,8 +658,6 @@ fn positions(report: Str) -> List<F64> {
     + tables.last_items(3).flat_map(along => along.rows.map(row => row[1]))
   cells.map(cell => read_number(cell.trim_suffix("L").trim_suffix("R")))
 }
-
-type FewDivisions = Int where 1 <= it <= 12
 
 // The report with 9 decimals is the one that's compared with the model.
 test "every x is right to the millimeter, however few decimals are asked for" (

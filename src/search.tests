@@ -6,7 +6,7 @@ type Step = Int where 0 <= it <= 40
 // odd root lies halfway between two steps, which makes ties.
 type Curve { offset: Small, factor: Small, roots: List<Root> } where roots.size <= 4
 type Curves = List<Curve> where it.size <= 4
-type Multipliers { dead: Small, live: Small }
+type SmallWeights { dead: Small, live: Small }
 
 fn Curve.at(self, t: Int) -> Int {
   var product = Int(@factor)
@@ -33,7 +33,7 @@ fn weights(dead: Int, live: Int) -> Weights {
 test "the summit is what trying every step and every pattern gives" (
   dead: Curve,
   live: Curves,
-  multipliers: [Multipliers; 2],
+  multipliers: [SmallWeights; 2],
   last: Step,
 ) {
   var step = 0, height = Int.min_value()
