@@ -4,6 +4,7 @@ import ./drawn { FewDivisions, Multipliers }
 import ./end_to_end/command {
   cantilever, expect_owners_answer, refused, report_file, reports, run, two_spans,
 }
+import ./end_to_end/summary { expect_summary }
 import ./expected { Expected, Limits, Mesh }
 import ./model { ShortSketch, Sketch, SketchLoad, SketchSpan, long_sketch }
 import ./printed { read_number, read_spans, read_tables }
@@ -171,91 +172,9 @@ test "the help describes service combinations and limits" with scenarios {
   }
 }
 
-const uplift = "Uplift: these results apply only if these supports can pull down:"
-
-test "supports that have to pull down are named right under the support forces" with scenarios {
-  result = run("- --decimals 1", two_spans.replace("dead 0.5", "dead 0.1 live 1"))
-  expect result.exit_code == 0 and result.stderr == ""
-  expect result.stdout.contains("-1.0  light        1\n{uplift} 1,3\n\nBalance")
-}
-
-test "a service combination brings no uplift" with scenarios {
-  expect run("-", "{two_spans}\ncombination Q live 1").stdout.contains(uplift)
-
-  result = run("-", "{two_spans}\nservice Q live 1")
-  expect result.exit_code == 0 and not result.stdout.contains(uplift)
-}
-
-// An overhang as long as the span behind it leaves the far support with nothing to carry.
-fn seesaw_report(overhang: Str) -> Text {
-  run(
-    "-",
-    """
-      support pin
-      span 4 EI 30000
-      dead uniform 10
-      support roller
-      span {overhang} EI 30000
-      dead uniform 10
-      support free
-      combination C dead 1
-      """,
-  ).stdout
-}
-
-test "a force of exactly zero isn't uplift, and one that only rounds to zero is" with scenarios {
-  expect read_tables(seesaw_report("4"))[2].rows[0][5] == "0.000"
-  expect not seesaw_report("4").contains("Uplift")
-
-  barely = seesaw_report("4.000000000000000000000001")
-  expect read_tables(barely)[2].rows[0][5] == "0.000"
-  expect barely.contains("\n{uplift} 1\n")
-}
-
-test "uplift is listed as loaded spans are, and free supports count in the numbers" with scenarios {
-  span = "span 4 EI 1000\ndead uniform -1\nsupport"
-  beam = "support fixed\n{span} free\n{"{span} pin\n".repeat(3)}combination D dead 1"
-  expect run("-", beam).stdout.contains("\n{uplift} 1,3-5\n\nSupport moments")
-}
-
-test "the owner's examples give the owner's summaries" with scenarios {
-  (name, arguments, exit_code) = each(
-    ("floor", "- --summary", 0),
-    ("floor_with_service", "- --summary", 0),
-    ("one_limit_fails", "--summary - --decimals 1", 4),
-    ("propped_with_service", "- --divisions 1 --summary", 0),
-    ("twelve_spans", "- --summary", 0),
-  )
-
-  expect_owners_answer(name, arguments, exit_code)
-}
-
 test "--summary takes no value, and may stand before or after a file's name" with scenarios {
   expect run(each("--summary two.beam", "two.beam --summary"), "") == run("- --summary", two_spans)
   expect run("two.beam --summary=yes", "") is CommandResult { exit_code: 2, stdout: "", .. }
-}
-
-test "with --summary, a mistake or an unstable beam gets its usual message" with scenarios {
-  (rest, words) = each(
-    ("live point 20 at 7\nsupport roller", "line 4"),
-    ("live uniform 8\nsupport free", "unstable"),
-  )
-  file = "support pin\nspan 6 EI 42000\ndead uniform 12\n{rest}\ncombination ULS dead 1.35 live 1.5"
-  result = run("- --summary", file)
-  expect result.exit_code == 1 and result.stdout == "" and result.stderr.contains(words)
-  expect result == run("-", file)
-}
-
-test "a summary ends with the uplift line, if a support has to pull down" with scenarios {
-  (limit, exit_code, last_row) = each(
-    ("", 0, "relief       2"),
-    ("service Q live 1\nlimit Q span/250", 0, "All limits are met."),
-    ("service Q live 1\nlimit Q 5 mm", 4, "multiply every EI by 1.130."),
-  )
-
-  result = run("- --summary", report_file("uplift.beam") + limit)
-  expect result.exit_code == u8(exit_code) and result.stderr == ""
-  expect result.stdout.ends_with("{last_row}\n\n{uplift} 1,3\n")
 }
 
 test "the help describes --summary" with scenarios {
@@ -592,46 +511,6 @@ test "limits change nothing in the other tables" (seed: u64) with scenarios {
   var blocks = run("-", "{file}limit Q 1 mm").stdout.split_text("\n\n").map(block => "{block}")
   expect blocks.remove(2).starts_with("Deflection limits")
   expect blocks.join("\n\n") == run("-", file).stdout
-}
-
-// Cuts a full report down to its summary, by the text alone.
-fn shortened(report: Str) -> Text {
-  opening = report.cut_text("\nSupport forces (kN)").0
-  warning = report.lines().first_where(line => line.starts_with(uplift))
-  opening.replace("\nPeaks among the points listed below\n", "\nPeaks\n")
-    + if warning is some(line) { "\n{line}\n" } else { "" }
-}
-
-fn expect_summary(arguments: Str, file: Str) {
-  full = run(arguments, file)
-  expect run("{arguments} --summary", file)
-    == CommandResult { ..full, stdout: shortened(full.stdout) }
-}
-
-type FewDecimals = Int where 0 <= it <= 9
-
-// Some of these beams are unstable, some lift off, and some fail a limit.
-test "a summary has the full report's values, messages and exit code" (
-  sketch: ShortSketch,
-  limits: Limits?,
-  divisions: FewDivisions,
-  decimals: FewDecimals,
-) with scenarios {
-  set_time_limit(120s)
-  var file = sketch.file() + "combination U dead 1.35 live 1.5\ncombination R dead 0.9 live 1.5\n"
-  if limits is some(Limits { divisor, millimeters }) {
-    file.add("service S dead 1 live 1\nlimit S span/{divisor}\nlimit S {millimeters} mm")
-  }
-
-  expect_summary("- --divisions {divisions} --decimals {decimals}", file)
-}
-
-test "each of the owner's beams has a summary that agrees with its full report" with scenarios {
-  for (name, _) in reports {
-    if name.ends_with(".beam") {
-      expect_summary("- --divisions 3 --decimals 5", report_file(name))
-    }
-  }
 }
 
 // Returns the rows of the report's last table.
