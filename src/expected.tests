@@ -130,7 +130,7 @@ fn Expected.check_warnings(
 fn Expected.check_service_uplift(self, warned: [Int], uplift: [Int]) {
   expect warned.all(number => @real_supports().has(number - 1) and not uplift.has(number))
   for support in @real_supports().filter(each => not uplift.has(each + 1)) {
-    // Floats can't tell a tiny force from none, so main.tests has exact cases of those.
+    // Floats can't tell a tiny force from none, so end_to_end/warnings.tests has exact cases.
     pull = @furthest(solution => solution.forces[support], -1.0)
     if not is_close(pull, 0.0) { expect warned.has(support + 1) == (pull > 0.0) }
   }
@@ -216,7 +216,7 @@ fn Expected.check_support_forces(self, forces: Table) {
     expect forces.rows[row][..2] == ["{support + 1}", "{@sketch.supports()[support].name}"]
     @check_envelope(forces.rows[row][2..], solution => solution.forces[support])
 
-    // Floats can't tell a tiny force from none, so main.tests has exact cases of those.
+    // Floats can't tell a tiny force from none, so end_to_end/uplift.tests has exact cases.
     lowest = read_number(forces.rows[row][5])
     if lowest != 0.0 { expect forces.uplift.has(support + 1) == (lowest < 0.0) }
   }
