@@ -1,10 +1,31 @@
-// The command line: files that are refused, the help and the options. The tests of what a report
-// says are in end_to_end/.
+// The command line: reading or refusing the file, the help and the options. The tests of what a
+// report says are in end_to_end/.
 import server/scenarios { CommandResult }
 import ./drawn { FewDivisions }
 import ./end_to_end/command { cantilever, expect_owners_answer, refused, run, two_spans }
 import ./model { long_sketch }
 import ./printed { read_number, read_tables }
+
+test "a file is read whatever its line ends, spaces and ways to write a number" with scenarios {
+  file = "\u{feff}# A lintel\r\nsupport pin # left\rspan 5 ei 2.5E4\r\n\tdead\u{a0}uniform +8\r\n"
+    + "\r\n\tlive point 20. at 2.50\nsupport roller\r\ncombination ULS live 1.5 dead 1.35"
+  expected = """
+    Combinations
+    name   dead   live
+    ULS   1.350  1.500
+
+    Peaks
+                                value  span   x (m)  combination  loaded spans
+    Shear (kN)       highest   42.000     1  0.000   ULS          1
+    Shear (kN)       lowest   -42.000     1  5.000   ULS          1
+    Moment (kNm)     highest   71.250     1  2.500L  ULS          1
+    Moment (kNm)     lowest     0.000     1  0.000   ULS          none
+    Deflection (mm)  highest    6.641     1  2.500L  ULS          1
+    Deflection (mm)  lowest     0.000     1  0.000   ULS          none
+
+    """
+  expect run("- --summary", file) == CommandResult { stdout: expected }
+}
 
 test "an empty file is a mistake" with scenarios {
   expect run("-", "") == refused(1, "there are no spans")
@@ -15,8 +36,19 @@ test "a mistake in the file gets its line and no results" with scenarios {
     == refused(1, "line 2: a span's length must be more than 0")
 }
 
+test "of two mistakes in a file, only the first is reported" with scenarios {
+  beam = "support pin\nspan 6 EI 42000\n  dead uniform 12\nsupport roller\n"
+  expect run("-", "{beam}combination U dead 1.35\nservice U dead 1\nlimit U span/0\n")
+    == refused(1, "line 6: there's already a combination named `U`")
+}
+
 test "a beam that can drop gets an explanation and no results" with scenarios {
-  expect run("-", two_spans.replace("pin", "free").replace("roller", "free")) == refused(
+  file = each(
+    two_spans.replace("pin", "free").replace("roller", "free"),
+    "support free\nspan 6 EI 42000\n  dead uniform 12\nsupport free\ncombination U dead 1\n",
+  )
+
+  expect run("-", file) == refused(
     1,
     "unstable: the beam can drop freely, as every support is free. "
       + "It needs one fixed support, or two that are pins or rollers",
@@ -34,7 +66,8 @@ test "a beam that can pivot gets an explanation and no results, even under even 
 }
 
 test "a missing file exits with 2" with scenarios {
-  expect run("x", "") == refused(2, "\"x\": no such file or folder")
+  name = each("x", "missing.beam")
+  expect run(name, "") == refused(2, "\"{name}\": no such file or folder")
 }
 
 // Every file that's accepted also has to pass the balance check.

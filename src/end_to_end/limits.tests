@@ -15,6 +15,7 @@ test "the owner's examples with limits give the owner's reports, and exit with 4
     ("bays_with_joints", "- --divisions 1 --decimals 1", 4),
     ("right_at_the_limit", "- --divisions 1 --decimals 0", 4),
     ("tied_deflections", "- --divisions 1", 0),
+    ("two_overhangs", "- --divisions 1", 0),
   )
 
   expect_owners_answer(name, arguments, exit_code)

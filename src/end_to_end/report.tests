@@ -96,6 +96,7 @@ test "the owner's examples give the owner's reports" with scenarios {
     ("off_the_millimeter", "- --divisions 1"),
     ("thousand_kilometers", "- --divisions 1"),
     ("creep", "- --divisions 1"),
+    ("tied_combinations", "- --divisions 1"),
   )
 
   expect_owners_answer(name, arguments)

@@ -18,6 +18,27 @@ test "the owner's examples give the owner's summaries" with scenarios {
   expect_owners_answer(name, arguments, exit_code)
 }
 
+test "a summary of 60 equal spans names their patterns briefly" with scenarios {
+  span = "span 6 EI 42000\n  dead uniform 12\n  live uniform 10\nsupport roller\n"
+  file = "support pin\n{span.repeat(60)}combination U dead 1 live 1\n"
+  expected = """
+    Combinations
+    name   dead   live
+    U     1.000  1.000
+
+    Peaks
+                                value  span     x (m)  combination  loaded spans
+    Shear (kN)       highest   80.797    60  354.000   U            1,3,..,59,60
+    Shear (kN)       lowest   -80.797     1    6.000   U            1,2,4,..,60
+    Moment (kNm)     highest   69.307     1    2.510   U            1,3,..,59
+    Moment (kNm)     lowest   -88.781     1    6.000   U            1,2,4,..,60
+    Deflection (mm)  highest    5.421     1    2.761   U            1,3,..,59
+    Deflection (mm)  lowest    -1.236     2    8.110   U            1,3,..,59
+
+    """
+  expect run("- --summary --divisions 2", file) == CommandResult { stdout: expected }
+}
+
 test "a summary ends with the uplift line, if a support has to pull down" with scenarios {
   (limit, exit_code, last_row) = each(
     ("", 0, "relief       2"),

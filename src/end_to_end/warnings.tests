@@ -126,6 +126,7 @@ test "a support that only pulls down in service gets a warning" with scenarios {
   (name, arguments, exit_code) = each(
     ("service_uplift", "- --divisions 1", 0),
     ("zero_service_force", "- --summary", 0),
+    ("negative_multipliers", "- --summary", 0),
     ("four_warnings", "- --summary", 4),
   )
 
