@@ -3,10 +3,7 @@ import ./beam_file
 import ./drawn { FewDivisions, Multipliers, combination_lines, tenths }
 import ./envelope { Extreme }
 import ./model { ShortSketch, Solution, Spot, is_close, long_sketch }
-
-fn Ratio.float(self) -> F64 {
-  @numerator.divide_to_float(@denominator) else panic("too large")
-}
+import ./ratio { float_of }
 
 fn analyze_file(file: Str, divisions: Divisions) -> Analysis {
   problem = beam_file.parse(file)
@@ -26,11 +23,11 @@ fn Extreme.loaded_spans(self) -> List<Int> {
 fn expect_envelope(envelope: Envelope, trials: [List<Solution>], measure: fn(Solution) -> F64) {
   var values = trials.flat_map(solutions => solutions.map(solution => measure(solution)))
   values.sort_by(value => value)
-  expect is_close(envelope.lowest.value.float(), values[0])
-  expect is_close(envelope.highest.value.float(), values[values.size - 1])
+  expect is_close(float_of(envelope.lowest.value), values[0])
+  expect is_close(float_of(envelope.highest.value), values[values.size - 1])
   for extreme in [envelope.highest, envelope.lowest] {
     pattern = extreme.loaded_spans().sum(span => 1 << span)
-    expect is_close(extreme.value.float(), measure(trials[extreme.combination][pattern]))
+    expect is_close(float_of(extreme.value), measure(trials[extreme.combination][pattern]))
   }
 }
 
@@ -49,7 +46,7 @@ test "every envelope is what solving each pattern by itself gives" (
     for result in results {
       spot = Spot {
         span,
-        offset: result.point.offset.float(),
+        offset: float_of(result.point.offset),
         is_right: result.point.side == :right,
       }
 
@@ -161,10 +158,9 @@ fn first_worst(results: [PointResult], which: Size) -> PointResult {
 fn expect_peaks(file: Str, sixths: Sixths, divisions: Divisions) {
   problem = beam_file.parse(file)
   beam = miniature(problem.beam, sixths)
-  var previous_end = Section {}
-  for span, rows in analyze(beam, problem.combinations, divisions).spans {
-    start = solver.start_of_span(beam, span, previous_end)
-    previous_end = cross_span(beam, span, start)
+  analysis = analyze(beam, problem.combinations, divisions)
+  solver.solve(beam, (span, start, _) => {
+    rows = analysis.spans[span]
     origin = beam.support_positions()[span]
     usual = points_of(beam.spans[span], divisions)
     places = with_every_millimeter(usual, origin, beam.spans[span].length)
@@ -180,7 +176,7 @@ fn expect_peaks(file: Str, sixths: Sixths, divisions: Divisions) {
     peaks = [2, 3, 4, 5].map(which => first_worst(tried, which).point)
     expect rows.map(row => row.point)
       == places.filter(place => usual.has(place) or peaks.has(place))
-  }
+  })
 }
 
 test "a span's rows have the peaks that trying every millimeter finds" (
@@ -265,17 +261,15 @@ test "a span's worst deflections are what trying every arrangement at every mill
     Combination { name: "any", dead: Ratio(pair.dead, 10), live: Ratio(pair.live, 10) }
   })
 
-  var previous_end = Section {}
-  for span, origin in beam.support_positions()[..3] {
-    start = solver.start_of_span(beam, span, previous_end)
-    previous_end = cross_span(beam, span, start)
+  solver.solve(beam, (span, start, _) => {
+    origin = beam.support_positions()[span]
     usual = points_of(beam.spans[span], divisions)
     places = with_every_millimeter(usual, origin, beam.spans[span].length)
     for index, found in worst_deflections(beam, combinations, span, origin, start, divisions) {
       (value, offset) = worst_of(every_deflection(beam, combinations[index], span, start, places))
       expect found.value.equals(value) and found.offset.equals(offset)
     }
-  }
+  })
 }
 
 test "each bay is checked against each limit, under that limit's own combination" {

@@ -13,8 +13,11 @@ fn Parts.effect(self) -> Effect {
 
 fn Parts.live_part(self, span: Int) -> Ratio { @live.get(span)?.ratio() else Ratio(0) }
 
-fn Effect.live_part(self, span: Int) -> Ratio {
-  Ratio { numerator: @live.get(span) else Integer.from_int(0), denominator: @denominator }
+pub fn live_part_of(effect: Effect, span: Int) -> Ratio {
+  Ratio {
+    numerator: effect.live.get(span) else Integer.from_int(0),
+    denominator: effect.denominator,
+  }
 }
 
 test "each part is added and scaled by itself" (left: Parts, right: Parts, scale: Fraction) {
@@ -25,7 +28,7 @@ test "each part is added and scaled by itself" (left: Parts, right: Parts, scale
     var all_live = Ratio(0)
     for span in 0..=max(left.live.size, right.live.size) {
       expected = left.live_part(span).plus(right.live_part(span).times(factor))
-      expect effect.live_part(span).equals(expected)
+      expect live_part_of(effect, span).equals(expected)
       all_live = all_live.plus(expected)
     }
 

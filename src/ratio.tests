@@ -1,6 +1,10 @@
 type Top = Int where -1000 <= it <= 1000
 type Bottom = Int where 1 <= it <= 1000
 
+pub fn float_of(ratio: Ratio) -> F64 {
+  ratio.numerator.divide_to_float(ratio.denominator) else panic("too large")
+}
+
 test "arithmetic agrees with the school rules" (a: Top, b: Bottom, c: Top, d: Bottom) {
   left = Ratio(a, b)
   right = Ratio(c, d)

@@ -1,18 +1,11 @@
-import big { Integer }
 import ./beam { Span }
 import ./beam_file
+import ./effect { live_part_of }
 import ./model { Cut, ShortSketch, is_close }
-
-fn Effect.live_part(self, span: Int) -> Ratio {
-  Ratio { numerator: @live.get(span) else Integer.from_int(0), denominator: @denominator }
-}
-
-fn Ratio.float(self) -> F64 {
-  @numerator.divide_to_float(@denominator) else panic("too large")
-}
+import ./ratio { float_of }
 
 // Calls `visit` with each span's index and the sections at its start and end.
-fn solve(beam: Beam, visit: fn(Size, Section, Section)) {
+pub fn solve(beam: Beam, visit: fn(Size, Section, Section)) {
   var end = Section {}
   for span in 0..beam.spans.size {
     start = start_of_span(beam, span, end)
@@ -23,8 +16,8 @@ fn solve(beam: Beam, visit: fn(Size, Section, Section)) {
 
 // The model's cuts are inside any point load on a span's end, so these tests leave out shear.
 fn expect_close(section: Section, cut: Cut, part: fn(Effect) -> Ratio) {
-  expect is_close(part(section.moment).float(), cut.moment)
-  expect is_close(part(section.deflection).float(), cut.deflection)
+  expect is_close(float_of(part(section.moment)), cut.moment)
+  expect is_close(float_of(part(section.deflection)), cut.deflection)
 }
 
 test "each load's part matches the model's answer for that load alone" (sketch: ShortSketch) {
@@ -41,8 +34,8 @@ test "each load's part matches the model's answer for that load alone" (sketch: 
     expect_close(start, dead.starts[4 * span], effect => effect.dead_part())
     expect_close(end, dead.ends[4 * span + 3], effect => effect.dead_part())
     for loaded, solution in live {
-      expect_close(start, solution.starts[4 * span], effect => effect.live_part(loaded))
-      expect_close(end, solution.ends[4 * span + 3], effect => effect.live_part(loaded))
+      expect_close(start, solution.starts[4 * span], effect => live_part_of(effect, loaded))
+      expect_close(end, solution.ends[4 * span + 3], effect => live_part_of(effect, loaded))
     }
   })
 
@@ -61,9 +54,9 @@ test "three equal spans have exactly the textbook's support moments" {
     moments.push(end.moment)
   })
 
-  expect moments[0].live_part(0).equals(Ratio(-1, 15))
-  expect moments[0].live_part(1).equals(Ratio(-1, 20))
-  expect moments[0].live_part(2).equals(Ratio(1, 60))
+  expect live_part_of(moments[0], 0).equals(Ratio(-1, 15))
+  expect live_part_of(moments[0], 1).equals(Ratio(-1, 20))
+  expect live_part_of(moments[0], 2).equals(Ratio(1, 60))
   expect moments[1].full_live_part().equals(Ratio(-1, 10))
   expect moments[2].is_zero()
 }
