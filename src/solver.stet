@@ -1,8 +1,8 @@
 // Finds the section at the start of each span, by shooting from left to right.
 //
 // A *bay* reaches from one support that stops deflection to the next, and a *run* from one that
-// stops rotation to the next. The beam's ends bound both. Each has one unknown at its left end, and
-// one quantity that must be zero at its right end:
+// stops rotation to the next. The beam's ends bound both, and either is a *segment*. Each has one
+// unknown at its left end, and one quantity that must be zero at its right end:
 //
 //          held at the left   not held     held at the right   not held
 //   bay    shear              deflection   deflection          shear
@@ -108,83 +108,83 @@ pub fn start_of_span(beam: Beam, span: Size, previous_end: Section) -> Section {
   shoot(beam, :bay, span, shoot(beam, :run, span, previous_end))
 }
 
-// A support holds a stretch's `movement` by supplying its `force`.
-table Stretch | movement: Quantity | force: Quantity {
+// A support holds a segment's `movement` by supplying its `force`.
+table Segment | movement: Quantity | force: Quantity {
   bay         | :deflection        | :shear
   run         | :slope             | :moment
 }
 
-fn Stretch.is_held(self, beam: Beam, support: Size) -> Bool {
+fn Segment.is_held(self, beam: Beam, support: Size) -> Bool {
   kind = beam.supports.get(support) else return false
   if self == :bay { kind.stops_deflection } else { kind.stops_rotation }
 }
 
-fn Stretch.is_boundary(self, beam: Beam, support: Size) -> Bool {
+fn Segment.is_boundary(self, beam: Beam, support: Size) -> Bool {
   support == 0 or support == beam.spans.size or @is_held(beam, support)
 }
 
-fn Stretch.unknown(self, beam: Beam, left: Size) -> Quantity {
+fn Segment.unknown(self, beam: Beam, left: Size) -> Quantity {
   if @is_held(beam, left) { @force } else { @movement }
 }
 
-fn Stretch.vanishing(self, beam: Beam, right: Size) -> Quantity {
+fn Segment.vanishing(self, beam: Beam, right: Size) -> Quantity {
   if @is_held(beam, right) { @movement } else { @force }
 }
 
-// If a stretch starts at this span, returns `known` with its unknown set so that the stretch
+// If a segment starts at this span, returns `known` with its unknown set so that the segment
 // doesn't miss. Otherwise returns it as it is.
-fn shoot(beam: Beam, stretch: Stretch, span: Size, take known: Section) -> Section {
+fn shoot(beam: Beam, segment: Segment, span: Size, take known: Section) -> Section {
   proved require span < beam.spans.size
   claim every loading: Loading {
-    result.under(loading) == aimed(beam, loading, stretch, span, (old known).under(loading))
+    result.under(loading) == aimed(beam, loading, segment, span, (old known).under(loading))
   }
 
-  claim can_aim(beam, stretch, span)
+  claim can_aim(beam, segment, span)
 
-  if not stretch.is_boundary(beam, span) { return known }
+  if not segment.is_boundary(beam, span) { return known }
 
-  unknown = stretch.unknown(beam, span)
+  unknown = segment.unknown(beam, span)
   var start = known.reduced()
   start.get(unknown) = Effect.zero()
   prove every loading: Loading {
     start.under(loading) == with_value(known.under(loading), unknown, whole(0))
   }
 
-  from_zero = miss(beam, stretch, span, start)
+  from_zero = miss(beam, segment, span, start)
   start.get(unknown) = Effect.of_dead(Ratio(1))
   prove start.under(dead_alone()) == with_value(known.under(dead_alone()), unknown, whole(1)) by {
     rational.zero_and_one(whole(1))
   }
 
-  from_one = miss(beam, stretch, span, start)
+  from_one = miss(beam, segment, span, start)
 
   rate = from_one.dead_part().minus(from_zero.dead_part())
-  proof rate_from_trials(beam, stretch, span, known.under(dead_alone()))
-  prove rate.value() == rate_of(beam, stretch, span)
+  proof rate_from_trials(beam, segment, span, known.under(dead_alone()))
+  prove rate.value() == rate_of(beam, segment, span)
   if rate.sign() == 0 { panic("a stable beam has just one solution") }
   start.get(unknown) = from_zero.times(Ratio(-1).over(rate)).reduced()
   start
 }
 
-// Follows a trial to the right end of its stretch, and returns the quantity that should be zero.
-fn miss(beam: Beam, stretch: Stretch, first_span: Size, trial: Section) -> Effect {
+// Follows a trial to the right end of its segment, and returns the quantity that should be zero.
+fn miss(beam: Beam, segment: Segment, first_span: Size, trial: Section) -> Effect {
   proved require first_span < beam.spans.size
   claim every loading: Loading {
-    result.under(loading) == miss_of(beam, loading, stretch, first_span, trial.under(loading))
+    result.under(loading) == miss_of(beam, loading, segment, first_span, trial.under(loading))
   }
 
   var section = trial, span = first_span
   loop {
     invariant first_span <= span < beam.spans.size
     invariant every loading: Loading {
-      miss_of(beam, loading, stretch, span, section.under(loading))
-        == miss_of(beam, loading, stretch, first_span, trial.under(loading))
+      miss_of(beam, loading, segment, span, section.under(loading))
+        == miss_of(beam, loading, segment, first_span, trial.under(loading))
     }
 
-    start = if stretch == :run { shoot(beam, :bay, span, section) } else { section }
+    start = if segment == :run { shoot(beam, :bay, span, section) } else { section }
     end = cross_span(beam, span, start)
     span += 1
-    if stretch.is_boundary(beam, span) { return end.get(stretch.vanishing(beam, span)) }
+    if segment.is_boundary(beam, span) { return end.get(segment.vanishing(beam, span)) }
     section = end
   }
 }

@@ -6,10 +6,10 @@ spec fn differs_only_in(a: State, b: State, quantity: Quantity) -> Bool {
   with_value(a, quantity, whole(0)) == with_value(b, quantity, whole(0))
 }
 
-// Whether `known` is `target`, apart from an unknown that this stretch has at the span's start.
-spec fn leads_to(beam: Beam, stretch: Stretch, span: Size, known: State, target: State) -> Bool {
-  if stretch.is_boundary(beam, span) {
-    differs_only_in(known, target, stretch.unknown(beam, span))
+// Whether `known` is `target`, apart from an unknown that this segment has at the span's start.
+spec fn leads_to(beam: Beam, segment: Segment, span: Size, known: State, target: State) -> Bool {
+  if segment.is_boundary(beam, span) {
+    differs_only_in(known, target, segment.unknown(beam, span))
   } else {
     known == target
   }
@@ -18,22 +18,22 @@ spec fn leads_to(beam: Beam, stretch: Stretch, span: Size, known: State, target:
 proof fn one_shot_lands(
   beam: Beam,
   loading: Loading,
-  stretch: Stretch,
+  segment: Segment,
   span: Size,
   known: State,
   target: State,
 ) {
-  require span < beam.spans.size, can_aim(beam, stretch, span)
-  require leads_to(beam, stretch, span, known, target)
-  require miss_of(beam, loading, stretch, span, target) == whole(0)
-  claim aimed(beam, loading, stretch, span, known) == target
+  require span < beam.spans.size, can_aim(beam, segment, span)
+  require leads_to(beam, segment, span, known, target)
+  require miss_of(beam, loading, segment, span, target) == whole(0)
+  claim aimed(beam, loading, segment, span, known) == target
 
-  if stretch.is_boundary(beam, span) {
-    unknown = stretch.unknown(beam, span)
+  if segment.is_boundary(beam, span) {
+    unknown = segment.unknown(beam, span)
     prove with_value(known, unknown, target.get(unknown)) == target
-    miss_of_trial(beam, loading, stretch, span, known, target.get(unknown))
-    from_zero = miss_of(beam, loading, stretch, span, with_value(known, unknown, whole(0)))
-    rational.line_has_one_root(from_zero, rate_of(beam, stretch, span), target.get(unknown))
+    miss_of_trial(beam, loading, segment, span, known, target.get(unknown))
+    from_zero = miss_of(beam, loading, segment, span, with_value(known, unknown, whole(0)))
+    rational.line_has_one_root(from_zero, rate_of(beam, segment, span), target.get(unknown))
   }
 }
 
@@ -43,7 +43,7 @@ proof fn solution_hits_bays(beam: Beam, loading: Loading, starts: [State], span:
   claim miss_of(beam, loading, :bay, span, starts[span]) == whole(0)
 
   next = span + 1
-  if not Stretch.bay.is_boundary(beam, next) { solution_hits_bays(beam, loading, starts, next) }
+  if not Segment.bay.is_boundary(beam, next) { solution_hits_bays(beam, loading, starts, next) }
 }
 
 proof fn solution_hits_runs(
@@ -63,7 +63,7 @@ proof fn solution_hits_runs(
   one_shot_lands(beam, loading, :bay, span, known, starts[span])
   next = span + 1
   end = left_of(beam, loading, starts, next)
-  if not Stretch.run.is_boundary(beam, next) {
+  if not Segment.run.is_boundary(beam, next) {
     solution_hits_runs(beam, loading, starts, next, end)
   }
 }
@@ -77,7 +77,7 @@ proof fn solution_is_found(beam: Beam, loading: Loading, starts: [State], span: 
   if span > 0 { solution_is_found(beam, loading, starts, span - 1) }
   left = left_of(beam, loading, starts, span)
   prove is_solvable_at(beam, span)
-  unknown = Stretch.run.unknown(beam, span)
+  unknown = Segment.run.unknown(beam, span)
   turned = with_value(left, unknown, starts[span].get(unknown))
   solution_hits_runs(beam, loading, starts, span, turned)
   one_shot_lands(beam, loading, :run, span, left, turned)
