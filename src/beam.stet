@@ -16,6 +16,8 @@ pub fn Load.sign(self) -> Int {
   }
 }
 
+pub type LoadKind = dead | live
+
 pub data Span {
   length: Positive,
   stiffness: Positive,
@@ -23,10 +25,24 @@ pub data Span {
   live: List<Load> = [],
 }
 
+pub fn Span.loads(self, kind: LoadKind) -> edit List<Load> {
+  match kind {
+    :dead => @dead
+    :live => @live
+  }
+}
+
 pub type Use = strength | service
 
 // The multipliers for the two types of load.
 pub data Combination { name: Text, dead: Ratio, live: Ratio, use: Use = :strength }
+
+pub fn Combination.multiplier(self, kind: LoadKind) -> read Ratio {
+  match kind {
+    :dead => @dead
+    :live => @live
+  }
+}
 
 pub type Combinations = List<Combination> where it.size > 0
 

@@ -1,6 +1,6 @@
 // Reads the file that describes a beam, from its left end to its right. README.md gives the layout.
 import unicode
-import ./beam { Beam, Combination, CombinationSet, Load, Positive, Span, Use }
+import ./beam { Beam, Combination, CombinationSet, Load, LoadKind, Positive, Span, Use }
 import ./limits { Allowance, Limit }
 import ./ratio { Ratio }
 import ./supports { Support }
@@ -65,9 +65,10 @@ fn Draft.add_line(edit self, words: [Str]) {
   match keyword {
     "support" => @add_support(words[1..])
     "span" => @add_span(words[1..])
-    "dead" | "live" => @add_load(keyword == "live", words[1..])
-    "combination" => @add_combination(keyword, :strength, words[1..])
-    "service" => @add_combination(keyword, :service, words[1..])
+    "dead" => @add_load(:dead, words[1..])
+    "live" => @add_load(:live, words[1..])
+    "combination" => @add_combination(:strength, words[1..])
+    "service" => @add_combination(:service, words[1..])
     "limit" => @add_limit(words[1..])
     else => fail mistake(
       "expected support, span, dead, live, combination, service or limit, but found `{keyword}`"
@@ -98,14 +99,14 @@ fn Draft.add_span(edit self, words: [Str]) {
   })
 }
 
-fn Draft.add_load(edit self, is_live: Bool, words: [Str]) {
+fn Draft.add_load(edit self, kind: LoadKind, words: [Str]) {
   if not @is_in_span() {
     fail mistake("a load goes after its span's line, before the next support")
   }
 
   edit span = @spans[@spans.size - 1]
   load = parse_load(words, span.length)
-  if is_live { span.live.push(load) } else { span.dead.push(load) }
+  span.loads(kind).push(load)
 }
 
 fn parse_load(words: [Str], length: Ratio) -> Load {
@@ -124,7 +125,12 @@ fn parse_load(words: [Str], length: Ratio) -> Load {
   }
 }
 
-fn Draft.add_combination(edit self, keyword: Str, use: Use, words: [Str]) {
+table keyword_for(use: Use) -> Str {
+  :strength => "combination"
+  :service  => "service"
+}
+
+fn Draft.add_combination(edit self, use: Use, words: [Str]) {
   combination = match words {
     [name, "dead", dead, "live", live] | [name, "live", live, "dead", dead] => Combination {
       name,
@@ -133,7 +139,7 @@ fn Draft.add_combination(edit self, keyword: Str, use: Use, words: [Str]) {
     }
     [name, "dead", dead] => Combination { name, dead: number(dead), live: Ratio(0) }
     [name, "live", live] => Combination { name, dead: Ratio(0), live: number(live) }
-    else => fail mistake("expected `{keyword} NAME dead MULTIPLIER live MULTIPLIER`")
+    else => fail mistake("expected `{keyword_for(use)} NAME dead MULTIPLIER live MULTIPLIER`")
   }
 
   name = visible_form(combination.name)

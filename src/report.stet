@@ -1,4 +1,5 @@
 // Lays an analysis out as text. Spans and supports are numbered from 1.
+import big { Integer }
 import unicode { Align, format_table }
 import ./analysis { Analysis, PointResult }
 import ./beam { Combination, CombinationSet }
@@ -250,7 +251,7 @@ fn Report.position(self, result: PointResult) -> Text {
 }
 
 fn Report.number(self, value: Ratio, scale: Int = 1) -> Text {
-  Ratio { ..value, numerator: value.numerator.mul_int(scale) }.to_fixed(@decimals)
+  value.scaled(Integer.from_int(scale)).to_fixed(@decimals)
 }
 
 // For multipliers and positions. They say which case a value is for, so they keep three decimals

@@ -1,6 +1,6 @@
 // Finds the ways in which results that are right for a file may still make its beam look too safe.
 import ./analysis { Analysis, ever_pulls_down }
-import ./beam { Beam, Combination, Load, Span }
+import ./beam { Beam, Combination, LoadKind, Span }
 import ./span_list
 
 // Returns a sentence for each, in the order that the report prints them.
@@ -29,27 +29,11 @@ pub fn warnings_about(analysis: Analysis) -> List<Text> {
   warnings
 }
 
-type LoadKind = dead | live
-
-fn LoadKind.loads_on(self, span: Span) -> [Load] {
-  match self {
-    :dead => span.dead
-    :live => span.live
-  }
-}
-
-fn LoadKind.counts_in(self, combination: Combination) -> Bool {
-  match self {
-    :dead => combination.dead.sign() != 0
-    :live => combination.live.sign() != 0
-  }
-}
-
 // The types of load that the beam has, and that none of these combinations counts.
 fn left_out(beam: Beam, combinations: [Combination]) -> List<LoadKind> {
   LoadKind.all.filter(kind => {
-    is_on_beam = beam.spans.any(span => kind.loads_on(span).any(load => load.sign() != 0))
-    is_on_beam and not combinations.any(combination => kind.counts_in(combination))
+    is_on_beam = beam.spans.any(span => span.loads(kind).any(load => load.sign() != 0))
+    is_on_beam and not combinations.any(combination => combination.multiplier(kind).sign() != 0)
   })
 }
 
