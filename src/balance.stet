@@ -1,7 +1,6 @@
 // An independent check of the solver's support forces, by statics alone.
-import ./beam { Beam, Combination, Load }
+import ./beam { Beam, Load }
 import ./effect { Effect }
-import ./envelope { combined_numerator }
 import ./loading { Loading }
 import ./ratio { Ratio }
 import ./rational
@@ -89,15 +88,6 @@ pub fn Balance.add_moment(edit self, counterclockwise: Effect) {
 // True if the dead load balances by itself, and so does each span's live load. Then every
 // arrangement does, under any multipliers.
 pub fn Balance.is_exact(self) -> Bool {
-  claim if result {
-    every combination: Combination {
-      every loaded: [Bool] {
-        combined_numerator(@force, combination, loaded) == 0
-          and combined_numerator(@moment, combination, loaded) == 0
-      }
-    }
-  }
-
   claim if result {
     every loading: Loading { @under(loading) == no_net() }
   }

@@ -16,35 +16,8 @@ pub data Extreme { value: Ratio, combination: Size, loaded: List<Bool> }
 
 pub data Envelope { highest: Extreme, lowest: Extreme }
 
-// The quantity under one combination and arrangement is
-// (dead multiplier × dead part + live multiplier × the loaded spans' parts) / effect.denominator.
-// These two give the part in parentheses, as a fraction.
-pub spec fn combined_numerator(effect: Effect, combination: Combination, loaded: [Bool]) -> Int {
-  combination.dead.numerator.value() * combination.live.denominator.value() * effect.dead.value()
-    + combination.live.numerator.value() * combination.dead.denominator.value()
-      * loaded_sum(effect.live, loaded)
-}
-
-pub spec fn combined_denominator(combination: Combination) -> Int {
-  combination.dead.denominator.value() * combination.live.denominator.value()
-}
-
-// Has the sign of the quantity under this combination and arrangement, minus `value`.
-pub spec fn excess(effect: Effect, combination: Combination, loaded: [Bool], value: Ratio) -> Int {
-  combined_numerator(effect, combination, loaded) * value.denominator.value()
-    - value.numerator.value() * combined_denominator(combination) * effect.denominator.value()
-}
-
-pub spec fn is_reached(effect: Effect, combinations: [Combination], extreme: Extreme) -> Bool {
-  extreme.combination < combinations.size
-    and excess(effect, combinations[extreme.combination], extreme.loaded, extreme.value) == 0
-}
-
-pub spec fn Envelope.contains(self, value: Rational) -> Bool {
-  not @highest.value.value().is_below(value) and not value.is_below(@lowest.value.value())
-}
-
-// What `Envelope.of` claims about numerators, said of the Effect's values.
+// The named combinations and spans give exactly the envelope's two values, and trying every
+// combination and every arrangement would find nothing worse.
 pub spec fn Envelope.is_of(self, effect: Effect, combinations: [Combination]) -> Bool {
   opaque
   is_value_under(effect, combinations, @highest)
@@ -54,6 +27,10 @@ pub spec fn Envelope.is_of(self, effect: Effect, combinations: [Combination]) ->
     }
 }
 
+pub spec fn Envelope.contains(self, value: Rational) -> Bool {
+  not @highest.value.value().is_below(value) and not value.is_below(@lowest.value.value())
+}
+
 pub spec fn is_value_under(effect: Effect, combinations: [Combination], extreme: Extreme) -> Bool {
   combinations.get(extreme.combination) is some(combination)
     and extreme.value.value() == effect.under(loading_of(combination, extreme.loaded))
@@ -61,18 +38,6 @@ pub spec fn is_value_under(effect: Effect, combinations: [Combination], extreme:
 
 // Of combinations that tie, the first is named. A span whose load changes nothing is left unloaded.
 pub fn Envelope.of(effect: Effect, combinations: Combinations) -> Envelope {
-  // The named combination and spans give exactly the reported value.
-  claim is_reached(effect, combinations, result.highest)
-  claim is_reached(effect, combinations, result.lowest)
-
-  // Trying every combination and every arrangement would find nothing worse.
-  claim every combination in combinations {
-    every loaded: [Bool] {
-      excess(effect, combination, loaded, result.highest.value) <= 0
-        and excess(effect, combination, loaded, result.lowest.value) >= 0
-    }
-  }
-
   claim result.is_of(effect, combinations) by {
     excesses_make_envelope(result, effect, combinations)
   }
@@ -83,6 +48,8 @@ pub fn Envelope.of(effect: Effect, combinations: Combinations) -> Envelope {
     lowest: extreme(effect, combinations, furthest, -1),
   }
 }
+
+// The claims from here on are steps in the proof of that one.
 
 type Direction = Int where it == 1 or it == -1
 type Arrangement { loaded: List<Bool>, sum: Integer }

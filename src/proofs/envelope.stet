@@ -1,5 +1,30 @@
-// The terms and lemmas behind the claims of `Envelope.of`.
+// The terms and lemmas behind the claim of `Envelope.of`. Its helpers are proved in whole numbers,
+// by `excess` and `is_reached`, and `excesses_make_envelope` turns that into the rule.
 part of envelope
+
+// The quantity under one combination and arrangement is
+// (dead multiplier × dead part + live multiplier × the loaded spans' parts) / effect.denominator.
+// These two give the part in parentheses, as a fraction.
+spec fn combined_numerator(effect: Effect, combination: Combination, loaded: [Bool]) -> Int {
+  combination.dead.numerator.value() * combination.live.denominator.value() * effect.dead.value()
+    + combination.live.numerator.value() * combination.dead.denominator.value()
+      * loaded_sum(effect.live, loaded)
+}
+
+spec fn combined_denominator(combination: Combination) -> Int {
+  combination.dead.denominator.value() * combination.live.denominator.value()
+}
+
+// Has the sign of the quantity under this combination and arrangement, minus `value`.
+spec fn excess(effect: Effect, combination: Combination, loaded: [Bool], value: Ratio) -> Int {
+  combined_numerator(effect, combination, loaded) * value.denominator.value()
+    - value.numerator.value() * combined_denominator(combination) * effect.denominator.value()
+}
+
+spec fn is_reached(effect: Effect, combinations: [Combination], extreme: Extreme) -> Bool {
+  extreme.combination < combinations.size
+    and excess(effect, combinations[extreme.combination], extreme.loaded, extreme.value) == 0
+}
 
 // The sum of those of the first `count` parts that have the direction's sign.
 spec fn signed_sum(parts: [Integer], direction: Int, count: Int) -> Int {
