@@ -2,7 +2,7 @@
 part proofs/analysis
 
 import ./balance { Balance }
-import ./beam { Beam, Combination, CombinationSet, Combinations }
+import ./beam { Beam, Combination, CombinationSet, Combinations, Use }
 import ./effect { Effect }
 import ./envelope { Envelope, Extreme }
 import ./limits { Check, Limit, are_true_worsts, check_bays, limited_combinations }
@@ -229,49 +229,31 @@ pub spec fn ever_pulls_down(beam: Beam, combinations: [Combination], support: In
   }
 }
 
-// Says for each support, free ones included, whether it has to hold the beam down.
-pub fn Analysis.uplift(self) -> List<Bool> {
+// Says for each support, free ones included, whether it has to hold the beam down under the
+// combinations for that use.
+pub fn Analysis.uplift(self, use: Use) -> List<Bool> {
   claim result.size == @beam.supports.size
   claim every support, is_named in result {
     is_named
       == (@beam.supports[support] != :free
-        and ever_pulls_down(@beam, @combinations.for_forces, support))
+        and ever_pulls_down(@beam, @combinations.for_uplift(use), support))
   }
 
   List.filled_by(@beam.supports.size, index => {
-    @supports.any(support => support.index == index and @pulls_down(support))
+    @supports.any(support => support.index == index and @pulls_down(support, use))
   })
 }
 
-fn Analysis.pulls_down(self, support: SupportResult) -> Bool {
+fn Analysis.pulls_down(self, support: SupportResult, use: Use) -> Bool {
   proved require support.is_true_of(@beam, @combinations)
-  claim result == ever_pulls_down(@beam, @combinations.for_forces, support.index) by {
-    lowest_decides_uplift(support.force, @beam, @combinations.for_forces, support.index)
+  claim result == ever_pulls_down(@beam, @combinations.for_uplift(use), support.index)
+
+  force = match use {
+    :strength => support.force
+    :service => support.service_force else return false
   }
 
-  support.force.lowest.value.sign() < 0
-}
-
-// The same as `uplift`, under the service combinations that have dead load.
-pub fn Analysis.service_uplift(self) -> List<Bool> {
-  claim result.size == @beam.supports.size
-  claim every support, is_named in result {
-    is_named
-      == (@beam.supports[support] != :free
-        and ever_pulls_down(@beam, @combinations.for_service_uplift, support))
-  }
-
-  List.filled_by(@beam.supports.size, index => {
-    @supports.any(support => support.index == index and @pulls_down_in_service(support))
-  })
-}
-
-fn Analysis.pulls_down_in_service(self, support: SupportResult) -> Bool {
-  proved require support.is_true_of(@beam, @combinations)
-  claim result == ever_pulls_down(@beam, @combinations.for_service_uplift, support.index)
-
-  force = support.service_force else return false
-  proof lowest_decides_uplift(force, @beam, @combinations.for_service_uplift, support.index)
+  proof lowest_decides_uplift(force, @beam, @combinations.for_uplift(use), support.index)
   force.lowest.value.sign() < 0
 }
 

@@ -65,6 +65,13 @@ pub type CombinationSet {
   claim @for_service_uplift
     == @all.filter(each => each.use == :service and each.dead.value() != whole(0))
 
+pub spec fn CombinationSet.for_uplift(self, use: Use) -> [Combination] {
+  match use {
+    :strength => @for_forces
+    :service => @for_service_uplift
+  }
+}
+
 // Returns none if no combination is for strength.
 pub fn CombinationSet.of(all: [Combination]) -> CombinationSet? {
   claim (result is not none) == all.any(each => each.use == :strength)

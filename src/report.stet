@@ -47,11 +47,11 @@ pub fn Report.text(self) -> Text {
   blocks.join("\n")
 }
 
-// The short report. It keeps any warning of uplift, since that says when its values don't apply.
+// The short report. It keeps any uplift line, since that says when its values don't apply.
 pub fn Report.summary(self) -> Text {
   var blocks = @opening_tables(peaks_title: "Peaks")
-  warning = @uplift_warning()
-  if not warning.is_empty() { blocks.push(warning) }
+  uplift = @uplift_line()
+  if not uplift.is_empty() { blocks.push(uplift) }
   blocks.join("\n")
 }
 
@@ -159,11 +159,11 @@ fn Report.support_forces(self) -> Text {
   }
 
   titled("Support forces (kN), positive upward", rows, [:right, :left] + envelope_alignments)
-    + @uplift_warning()
+    + @uplift_line()
 }
 
-fn Report.uplift_warning(self) -> Text {
-  uplift = @analysis.uplift()
+fn Report.uplift_line(self) -> Text {
+  uplift = @analysis.uplift(:strength)
   if not uplift.has(true) { return "" }
   "Uplift: these results apply only if these supports can pull down: {span_list.describe(uplift)}\n"
 }

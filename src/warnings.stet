@@ -55,6 +55,6 @@ fn uplift_only_in_service(analysis: Analysis) -> List<Bool> {
         and not ever_pulls_down(beam, combinations.for_forces, support))
   }
 
-  (in_service, in_uplift_line) = (analysis.service_uplift(), analysis.uplift())
+  (in_service, in_uplift_line) = (analysis.uplift(:service), analysis.uplift(:strength))
   List.filled_by(in_service.size, support => in_service[support] and not in_uplift_line[support])
 }
