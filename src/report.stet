@@ -6,7 +6,7 @@ import ./beam { Combination, CombinationSet }
 import ./envelope { Envelope, Extreme }
 import ./limits { Check, needed_factor }
 import ./ratio { Ratio, max_exponent }
-import ./span_list
+import ./number_list
 import ./warnings { warnings_about }
 
 pub type Decimals = Int where 0 <= it <= max_exponent
@@ -134,13 +134,13 @@ fn Report.limits(self) -> Text {
 
 fn Report.limit_row(self, check: Check) -> List<Text> {
   [
-    span_list.describe(List.filled_by(check.bay.right, span => span >= check.bay.left)),
+    number_list.describe(List.filled_by(check.bay.right, span => span >= check.bay.left)),
     check.limit.combination.name,
     check.limit.text,
     @number(check.allowed(), Measure.deflection.scale),
     @number(check.worst.value, Measure.deflection.scale),
     @label(check.worst.position),
-    span_list.describe(check.worst.loaded),
+    number_list.describe(check.worst.loaded),
     check.used().to_fixed(3),
     if check.is_met() { "ok" } else { "FAILS" },
   ]
@@ -165,7 +165,8 @@ fn Report.support_forces(self) -> Text {
 fn Report.uplift_line(self) -> Text {
   uplift = @analysis.uplift(:strength)
   if not uplift.has(true) { return "" }
-  "Uplift: these results apply only if these supports can pull down: {span_list.describe(uplift)}\n"
+  supports = number_list.describe(uplift)
+  "Uplift: these results apply only if these supports can pull down: {supports}\n"
 }
 
 fn Report.support_moments(self) -> Text {
@@ -230,7 +231,7 @@ fn Report.envelope(
 }
 
 fn cause(extreme: Extreme, combinations: [Combination]) -> List<Text> {
-  [combinations[extreme.combination].name, span_list.describe(extreme.loaded)]
+  [combinations[extreme.combination].name, number_list.describe(extreme.loaded)]
 }
 
 fn Report.support_name(self, index: Size) -> List<Text> {

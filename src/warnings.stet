@@ -1,7 +1,7 @@
 // Finds the ways in which results that are right for a file may still make its beam look too safe.
 import ./analysis { Analysis, ever_pulls_down }
 import ./beam { Beam, Combination, LoadKind, Span }
-import ./span_list
+import ./number_list
 
 // Returns a sentence for each, in the order that the report prints them.
 pub fn warnings_about(analysis: Analysis) -> List<Text> {
@@ -16,13 +16,13 @@ pub fn warnings_about(analysis: Analysis) -> List<Text> {
 
   opposed = analysis.beam.spans.map(span => has_opposed_live_loads(span))
   if opposed.has(true) {
-    spans = span_list.describe(opposed)
+    spans = number_list.describe(opposed)
     warnings.push("upward and downward live loads only act together on these spans: {spans}")
   }
 
   pulling = uplift_only_in_service(analysis)
   if pulling.has(true) {
-    supports = span_list.describe(pulling)
+    supports = number_list.describe(pulling)
     warnings.push("deflections apply only if these supports can pull down: {supports}")
   }
 

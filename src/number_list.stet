@@ -1,10 +1,10 @@
-// Names the loaded spans briefly enough for a table's cell, even on a very long beam.
+// Lists some spans or supports briefly enough for a table's cell, even on a very long beam.
 
-// Numbers the spans from 1, as in "1,3", "2-5" for neighbors, or "1,3,..,99" for every other span.
-pub fn describe(loaded: [Bool]) -> Text {
+// Numbers the marked ones from 1, as in "1,3", "2-5" for neighbors, or "1,3,..,99" for every other.
+pub fn describe(marks: [Bool]) -> Text {
   var numbers = List<Int>()
-  for index, is_loaded in loaded {
-    if is_loaded { numbers.push(index + 1) }
+  for index, is_marked in marks {
+    if is_marked { numbers.push(index + 1) }
   }
 
   if numbers.is_empty() { return "none" }
