@@ -11,10 +11,14 @@ import ./peaks { furthest_offsets, missing_peaks }
 import ./points { Divisions, Point, points_of }
 import ./ratio { Ratio }
 import ./rational { Rational, whole }
-import ./section { Place, Quantity, Section, cross_span, value_at }
-import ./solver { answer, arriving, leaving }
+import ./section { Section, cross_span }
+import ./solved_span { SolvedSpan }
+import ./solver { answer }
 import ./statics { is_balanced, net_of_loads, net_with_supports }
-import ./theory { Gauge, State, is_solution, position_of, reading }
+import ./theory { Gauge, State, is_solution, position_of }
+import ./truth {
+  envelope_is_true, is_arriving, is_leaving, is_true_effect, is_true_envelope, true_value,
+}
 
 // `position` is from the left end of the beam. Deflection is in m. Each envelope's combinations are
 // numbered among those that count for its quantity.
@@ -80,39 +84,6 @@ pub spec fn is_only_solution(beam: Beam, loading: Loading, starts: [State]) -> B
   is_solution(beam, loading, starts) and every other: [State] {
     if is_solution(beam, loading, other) { other == starts }
   }
-}
-
-pub spec fn true_value(beam: Beam, loading: Loading, gauge: Gauge) -> Rational {
-  opaque
-  reading(beam, loading, answer(beam, loading), gauge)
-}
-
-// The named combinations and spans give exactly the envelope's two values, and no combination and
-// no arrangement gives one outside them.
-pub spec fn is_true_envelope(
-  envelope: Envelope,
-  beam: Beam,
-  combinations: [Combination],
-  gauge: Gauge,
-) -> Bool {
-  opaque
-  is_true_extreme(envelope.highest, beam, combinations, gauge)
-    and is_true_extreme(envelope.lowest, beam, combinations, gauge)
-    and every combination in combinations {
-      every loaded: [Bool] {
-        envelope.contains(true_value(beam, loading_of(combination, loaded), gauge))
-      }
-    }
-}
-
-pub spec fn is_true_extreme(
-  extreme: Extreme,
-  beam: Beam,
-  combinations: [Combination],
-  gauge: Gauge,
-) -> Bool {
-  combinations.get(extreme.combination) is some(combination)
-    and extreme.value.value() == true_value(beam, loading_of(combination, extreme.loaded), gauge)
 }
 
 pub spec fn PointResult.is_true_of(
@@ -189,23 +160,24 @@ pub fn analyze(
   limited = limited_combinations(limits)
   var worsts = List<List<Deflection>>()
   var spans = List<List<PointResult>>(), supports = List<SupportResult>(), previous_end = Section {}
-  for span in 0..beam.spans.size {
-    invariant is_arriving(previous_end, beam, span), solver.is_solvable_up_to(beam, span)
-    invariant spans.size == span
+  for index in 0..beam.spans.size {
+    invariant is_arriving(previous_end, beam, index), solver.is_solvable_up_to(beam, index)
+    invariant spans.size == index
     invariant every done, results in spans { are_true_of_span(results, beam, combinations, done) }
-    invariant are_first_supports(supports, beam, combinations, span)
-    invariant has_first_supports(balance, beam, span)
-    invariant worsts.size == span, are_true_worsts(worsts, beam, limited)
+    invariant are_first_supports(supports, beam, combinations, index)
+    invariant has_first_supports(balance, beam, index)
+    invariant worsts.size == index, are_true_worsts(worsts, beam, limited)
 
-    start = solver.start_of_span(beam, span, previous_end)
-    if Reaction.at(beam, span, previous_end, start) is some(reaction) {
-      reaction.add_to(edit balance, beam, positions[span])
+    start = solver.start_of_span(beam, index, previous_end)
+    span = SolvedSpan { index, origin: positions[index], start }
+    if Reaction.at(beam, index, previous_end, span.start) is some(reaction) {
+      reaction.add_to(edit balance, beam, span.origin)
       supports.push(reaction.result(beam, combinations))
     }
 
-    spans.push(span_rows(beam, combinations, span, positions[span], start, divisions))
-    worsts.push(worst_deflections(beam, limited, span, positions[span], start, divisions))
-    previous_end = cross_span(beam, span, start)
+    spans.push(span_rows(beam, combinations, span, divisions))
+    worsts.push(worst_deflections(beam, limited, span, divisions))
+    previous_end = cross_span(beam, index, span.start)
   }
 
   last = beam.spans.size
@@ -257,24 +229,20 @@ fn Analysis.pulls_down(self, support: SupportResult, use: Use) -> Bool {
   force.lowest.value.sign() < 0
 }
 
-// The results at a span's usual points and at its peaks, from left to right. `origin` is the
-// position of the span's left end, and `start` is the section there.
+// The results at a span's usual points and at its peaks, from left to right.
 fn span_rows(
   beam: Beam,
   combinations: CombinationSet,
-  span: Size,
-  origin: Ratio,
-  start: Section,
+  span: SolvedSpan,
   divisions: Divisions,
 ) -> List<PointResult> {
-  proved require span < beam.spans.size, origin.value() == position_of(beam, span)
-  proved require is_leaving(start, beam, span)
-  claim are_true_of_span(result, beam, combinations, span)
+  proved require span.is_of(beam)
+  claim are_true_of_span(result, beam, combinations, span.index)
 
-  usual = points_of(beam.spans[span], divisions)
-  var rows = span_results(beam, combinations, span, origin, start, usual)
-  peaks = missing_peaks(beam, combinations, span, origin, start, rows)
-  rows.append(span_results(beam, combinations, span, origin, start, peaks))
+  usual = points_of(beam.spans[span.index], divisions)
+  var rows = span_results(beam, combinations, span, usual)
+  peaks = missing_peaks(beam, combinations, span, rows)
+  rows.append(span_results(beam, combinations, span, peaks))
   rows.sort_with((a, b) => a.point.offset.is_below(b.point.offset))
   rows
 }
@@ -282,25 +250,19 @@ fn span_rows(
 fn span_results(
   beam: Beam,
   combinations: CombinationSet,
-  span: Size,
-  origin: Ratio,
-  start: Section,
+  span: SolvedSpan,
   points: [Point],
 ) -> List<PointResult> {
-  proved require span < beam.spans.size, origin.value() == position_of(beam, span)
-  proved require is_leaving(start, beam, span)
+  proved require span.is_of(beam)
   claim result.map(each => each.point) == points
-  claim are_true_of_span(result, beam, combinations, span)
+  claim are_true_of_span(result, beam, combinations, span.index)
 
-  points.map(point => {
-    place = Place { span, offset: point.offset, side: point.side }
-    PointResult {
-      point,
-      position: origin.plus(point.offset),
-      shear: envelope_at(beam, combinations.for_forces, start, place, :shear),
-      moment: envelope_at(beam, combinations.for_forces, start, place, :moment),
-      deflection: envelope_at(beam, combinations.for_deflection, start, place, :deflection),
-    }
+  points.map(point => PointResult {
+    point,
+    position: span.origin.plus(point.offset),
+    shear: span.envelope_at(beam, combinations.for_forces, point, :shear),
+    moment: span.envelope_at(beam, combinations.for_forces, point, :moment),
+    deflection: span.envelope_at(beam, combinations.for_deflection, point, :deflection),
   })
 }
 
@@ -309,43 +271,37 @@ fn span_results(
 fn worst_deflections(
   beam: Beam,
   combinations: [Combination],
-  span: Size,
-  origin: Ratio,
-  start: Section,
+  span: SolvedSpan,
   divisions: Divisions,
 ) -> List<Deflection> {
-  proved require span < beam.spans.size, origin.value() == position_of(beam, span)
-  proved require is_leaving(start, beam, span)
+  proved require span.is_of(beam)
   claim result.size == combinations.size
   claim every index, worst in result {
-    worst.span == span and worst.is_true_of(beam, combinations[index])
+    worst.span == span.index and worst.is_true_of(beam, combinations[index])
   }
 
   if combinations.is_empty() { return [] }
 
   // The span's other points are its peaks, which are at whole millimeters.
-  usual = points_of(beam.spans[span], divisions)
-  offsets = furthest_offsets(beam, combinations, span, origin, start, usual)
+  usual = points_of(beam.spans[span.index], divisions)
+  offsets = furthest_offsets(beam, combinations, span, usual)
   List.filled_by(combinations.size, index => {
-    deflection_at(beam, combinations[index], span, origin, start, offsets[index])
+    deflection_at(beam, combinations[index], span, offsets[index])
   })
 }
 
 fn deflection_at(
   beam: Beam,
   combination: Combination,
-  span: Size,
-  origin: Ratio,
-  start: Section,
+  span: SolvedSpan,
   offset: Ratio,
 ) -> Deflection {
-  proved require span < beam.spans.size, origin.value() == position_of(beam, span)
-  proved require is_leaving(start, beam, span)
-  claim result.span == span and result.is_true_of(beam, combination)
+  proved require span.is_of(beam)
+  claim result.span == span.index and result.is_true_of(beam, combination)
 
-  place = Place { span, offset, side: :left }
-  envelope = envelope_at(beam, [combination], start, place, :deflection)
-  proof larger_end_is_furthest(envelope, beam, combination, :inside(place.cut(), :deflection))
+  envelope = span.envelope_at(beam, [combination], Point { offset, side: :left }, :deflection)
+  spec cut = theory.Cut { span: span.index, x: offset.value(), side: :left }
+  proof larger_end_is_furthest(envelope, beam, combination, :inside(cut, :deflection))
   Envelope { highest, lowest } = envelope
   Extreme { value, loaded, .. } = if highest.value.abs().is_below(lowest.value.abs()) {
     lowest
@@ -353,28 +309,7 @@ fn deflection_at(
     highest
   }
 
-  Deflection { span, offset, position: origin.plus(offset), value, loaded }
-}
-
-fn envelope_at(
-  beam: Beam,
-  combinations: Combinations,
-  start: Section,
-  place: Place,
-  quantity: Quantity,
-) -> Envelope {
-  spec gauge = Gauge.inside(place.cut(), quantity)
-  proved require place.span < beam.spans.size, is_leaving(start, beam, place.span)
-  claim is_true_envelope(result, beam, combinations, gauge)
-
-  effect = value_at(beam, start, place, quantity)
-  envelope = Envelope.of(effect, combinations)
-  prove every loading: Loading { effect.under(loading) == true_value(beam, loading, gauge) } by {
-    solver.answer_at_support(beam, loading, place.span)
-  }
-
-  proof envelope_is_true(envelope, effect, beam, combinations, gauge)
-  envelope
+  Deflection { span: span.index, offset, position: span.origin.plus(offset), value, loaded }
 }
 
 fn unfactored(force: Effect) -> Unfactored {

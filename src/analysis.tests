@@ -159,12 +159,11 @@ fn expect_peaks(file: Str, sixths: Sixths, divisions: Divisions) {
   problem = beam_file.parse(file)
   beam = miniature(problem.beam, sixths)
   analysis = analyze(beam, problem.combinations, divisions)
-  solver.solve(beam, (span, start, _) => {
-    rows = analysis.spans[span]
-    origin = beam.support_positions()[span]
-    usual = points_of(beam.spans[span], divisions)
-    places = with_every_millimeter(usual, origin, beam.spans[span].length)
-    tried = span_results(beam, problem.combinations, span, origin, start, places)
+  solver.solve(beam, (span, _) => {
+    rows = analysis.spans[span.index]
+    usual = points_of(beam.spans[span.index], divisions)
+    places = with_every_millimeter(usual, span.origin, beam.spans[span.index].length)
+    tried = span_results(beam, problem.combinations, span, places)
 
     // No millimeter is worse than the span's worst row, even in shear.
     for which in 0..6 {
@@ -212,13 +211,11 @@ test "a span's rows have the true peaks when deflection has combinations of its 
 fn every_deflection(
   beam: Beam,
   combination: Combination,
-  span: Size,
-  start: Section,
+  span: SolvedSpan,
   points: [Point],
 ) -> List<(Ratio, Ratio)> {
   points.flat_map(point => {
-    effect =
-      value_at(beam, start, Place { span, offset: point.offset, side: point.side }, :deflection)
+    effect = span.effect_at(beam, point, :deflection)
     List.filled_by(
       1 << beam.spans.size,
       pattern => (effect.with_pattern(combination, pattern), point.offset),
@@ -261,12 +258,11 @@ test "a span's worst deflections are what trying every arrangement at every mill
     Combination { name: "any", dead: Ratio(pair.dead, 10), live: Ratio(pair.live, 10) }
   })
 
-  solver.solve(beam, (span, start, _) => {
-    origin = beam.support_positions()[span]
-    usual = points_of(beam.spans[span], divisions)
-    places = with_every_millimeter(usual, origin, beam.spans[span].length)
-    for index, found in worst_deflections(beam, combinations, span, origin, start, divisions) {
-      (value, offset) = worst_of(every_deflection(beam, combinations[index], span, start, places))
+  solver.solve(beam, (span, _) => {
+    usual = points_of(beam.spans[span.index], divisions)
+    places = with_every_millimeter(usual, span.origin, beam.spans[span.index].length)
+    for index, found in worst_deflections(beam, combinations, span, divisions) {
+      (value, offset) = worst_of(every_deflection(beam, combinations[index], span, places))
       expect found.value.equals(value) and found.offset.equals(offset)
     }
   })

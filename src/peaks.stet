@@ -2,14 +2,15 @@
 // along the beam. Shear needs no search, as it's straight from each point to the next.
 import big { Integer }
 import ./analysis { PointResult }
-import ./beam { Beam, Combination, CombinationSet, Combinations, Span }
+import ./beam { Beam, Combination, CombinationSet, Combinations }
 import ./effect { Effect }
 import ./envelope { Envelope }
 import ./points { Point, points_of }
 import ./quartic { Quartic }
 import ./ratio { Ratio, exact_quotient, lcm }
 import ./search { Stretch, Weights }
-import ./section { Place, Section, Series, series_at, value_at }
+import ./section { Place, Series, series_at }
+import ./solved_span { SolvedSpan }
 
 const millimeters_per_meter = 1000
 
@@ -19,20 +20,17 @@ type Peak { offset: Ratio, severity: Ratio }
 // The worst places so far for one quantity.
 type Peaks { highest: Peak, lowest: Peak }
 
-// Returns the places of the four peaks, less those that `rows` already has. `origin` is the
-// position of the span's left end, and `start` is the section there.
+// Returns the places of the four peaks, less those that `rows` already has.
 pub fn missing_peaks(
   beam: Beam,
   combinations: CombinationSet,
-  span: Size,
-  origin: Ratio,
-  start: Section,
+  span: SolvedSpan,
   rows: [PointResult],
 ) -> List<Point> {
   var moment = Peaks.among(rows, row => row.moment)
   var deflection = Peaks.among(rows, row => row.deflection)
-  for gap in gaps_of(beam.spans[span], origin) {
-    series = gap.series(beam, span, start)
+  for gap in gaps_of(beam, span) {
+    series = gap.series(beam, span)
     moment.search(gap.curve(series.moment), combinations.for_forces)
     deflection.search(gap.curve(series.deflection), combinations.for_deflection)
   }
@@ -52,26 +50,24 @@ pub fn missing_peaks(
 pub fn furthest_offsets(
   beam: Beam,
   combinations: [Combination],
-  span: Size,
-  origin: Ratio,
-  start: Section,
+  span: SolvedSpan,
   points: [Point],
 ) -> List<Ratio> {
   claim result.size == combinations.size
 
   // No movement is less than none, so this stands only if the left end is the answer.
   var peaks = List.filled(combinations.size, Peak { offset: Ratio(0), severity: Ratio(0) })
-  for Point { offset, side, .. } in points {
-    effect = value_at(beam, start, Place { span, offset, side }, :deflection)
+  for point in points {
+    effect = span.effect_at(beam, point, :deflection)
     for index, combination in combinations {
-      here = Peaks.at(offset, Envelope.of(effect, [combination]))
+      here = Peaks.at(point.offset, Envelope.of(effect, [combination]))
       peaks[index].consider(here.highest)
       peaks[index].consider(here.lowest)
     }
   }
 
-  for gap in gaps_of(beam.spans[span], origin) {
-    curve = gap.curve(gap.series(beam, span, start).deflection)
+  for gap in gaps_of(beam, span) {
+    curve = gap.curve(gap.series(beam, span).deflection)
     for index, combination in combinations {
       peaks[index].search(curve, [combination], 1)
       peaks[index].search(curve, [combination], -1)
@@ -114,19 +110,20 @@ fn Peak.consider(edit self, other: Peak) {
 type Gap { first: Ratio, steps: Integer }
 
 // From each place where the load changes to the next, the curves are polynomials.
-fn gaps_of(span: Span, origin: Ratio) -> List<Gap> {
-  changes = points_of(span, 1)
+fn gaps_of(beam: Beam, span: SolvedSpan) -> List<Gap> {
+  changes = points_of(beam.spans[span.index], 1)
   var gaps = List<Gap>()
   for index in 1..changes.size {
-    gaps.push(Gap.between(origin, changes[index - 1].offset, changes[index].offset) else continue)
+    gap = Gap.between(span.origin, changes[index - 1].offset, changes[index].offset) else continue
+    gaps.push(gap)
   }
 
   gaps
 }
 
-fn Gap.series(self, beam: Beam, span: Size, start: Section) -> Series {
-  place = Place { span, offset: @first, side: :left }
-  series_at(beam, start, place, Ratio(1, millimeters_per_meter))
+fn Gap.series(self, beam: Beam, span: SolvedSpan) -> Series {
+  place = Place { span: span.index, offset: @first, side: :left }
+  series_at(beam, span.start, place, Ratio(1, millimeters_per_meter))
 }
 
 fn Gap.between(origin: Ratio, from: Ratio, to: Ratio) -> Gap? {

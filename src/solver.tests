@@ -3,14 +3,15 @@ import ./beam_file
 import ./effect { live_part_of }
 import ./model { Cut, ShortSketch, is_close }
 import ./ratio { float_of }
+import ./solved_span { SolvedSpan }
 
-// Calls `visit` with each span's index and the sections at its start and end.
-pub fn solve(beam: Beam, visit: fn(Size, Section, Section)) {
+// Calls `visit` with each span and the section at its end.
+pub fn solve(beam: Beam, visit: fn(SolvedSpan, Section)) {
   var end = Section {}
-  for span in 0..beam.spans.size {
-    start = start_of_span(beam, span, end)
-    end = cross_span(beam, span, start)
-    visit(span, start, end)
+  for index, origin in beam.support_positions()[..beam.spans.size] {
+    start = start_of_span(beam, index, end)
+    end = cross_span(beam, index, start)
+    visit(SolvedSpan { index, origin, start }, end)
   }
 }
 
@@ -28,7 +29,8 @@ test "each load's part matches the model's answer for that load alone" (sketch: 
   )
   beam = beam_file.parse(sketch.file() + "combination all dead 1 live 1").beam
   var visited = 0
-  solve(beam, (span, start, end) => {
+  solve(beam, (solved, end) => {
+    SolvedSpan { index: span, start, .. } = solved
     expect span == visited
     visited += 1
     expect_close(start, dead.starts[4 * span], effect => effect.dead_part())
@@ -50,7 +52,7 @@ test "three equal spans have exactly the textbook's support moments" {
   }
 
   var moments = List<Effect>()
-  solve(Beam([span, span, span], [:pin, :roller, :roller, :roller]), (_, _, end) => {
+  solve(Beam([span, span, span], [:pin, :roller, :roller, :roller]), (_, end) => {
     moments.push(end.moment)
   })
 

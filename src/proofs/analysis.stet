@@ -1,18 +1,6 @@
 // The terms and lemmas behind the claims of Analysis.
 part of analysis
 
-spec fn is_arriving(section: Section, beam: Beam, support: Size) -> Bool {
-  every loading: Loading { section.under(loading) == arriving(beam, loading, support) }
-}
-
-spec fn is_leaving(section: Section, beam: Beam, support: Size) -> Bool {
-  every loading: Loading { section.under(loading) == leaving(beam, loading, support) }
-}
-
-spec fn is_true_effect(effect: Effect, beam: Beam, gauge: Gauge) -> Bool {
-  every loading: Loading { effect.under(loading) == true_value(beam, loading, gauge) }
-}
-
 spec fn Reaction.is_true_of(self, beam: Beam) -> Bool {
   opaque
   is_true_effect(@force, beam, :support_force(@support))
@@ -61,17 +49,6 @@ proof fn reaction_counts(reaction: Reaction, beam: Beam, before: Balance, after:
     unfold true_value(beam, loading, :support_force(support))
     unfold true_value(beam, loading, :support_moment(support))
   }
-}
-
-proof fn envelope_is_true(
-  envelope: Envelope,
-  effect: Effect,
-  beam: Beam,
-  combinations: [Combination],
-  gauge: Gauge,
-) {
-  require envelope.is_of(effect, combinations), is_true_effect(effect, beam, gauge)
-  claim is_true_envelope(envelope, beam, combinations, gauge)
 }
 
 proof fn has_one_solution(beam: Beam) {
