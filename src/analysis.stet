@@ -7,10 +7,11 @@ import ./effect { Effect }
 import ./envelope { Envelope, Extreme }
 import ./limits { Check, Limit, are_true_worsts, check_bays, limited_combinations }
 import ./loading { Loading, all_live_alone, dead_alone, loading_of }
-import ./peaks { furthest_offsets, missing_peaks }
+import ./peaks { furthest_offsets }
 import ./points { Divisions, Point, points_of }
 import ./ratio { Ratio }
 import ./rational { Rational, whole }
+import ./rows { PointResult, are_true_of_span, span_rows }
 import ./section { Section, cross_span }
 import ./solved_span { SolvedSpan }
 import ./solver { answer }
@@ -18,16 +19,6 @@ import ./statics { is_balanced, net_of_loads, net_with_supports }
 import ./theory { Gauge, State, is_solution, position_of }
 import ./truth {
   envelope_is_true, is_arriving, is_leaving, is_true_effect, is_true_envelope, true_value,
-}
-
-// `position` is from the left end of the beam. Deflection is in m. Each envelope's combinations are
-// numbered among those that count for its quantity.
-pub data PointResult {
-  point: Point,
-  position: Ratio,
-  shear: Envelope,
-  moment: Envelope,
-  deflection: Envelope,
 }
 
 // A force without multipliers: under the dead load, and under the live load on every span.
@@ -84,30 +75,6 @@ pub spec fn is_only_solution(beam: Beam, loading: Loading, starts: [State]) -> B
   is_solution(beam, loading, starts) and every other: [State] {
     if is_solution(beam, loading, other) { other == starts }
   }
-}
-
-pub spec fn PointResult.is_true_of(
-  self,
-  beam: Beam,
-  combinations: CombinationSet,
-  span: Int,
-) -> Bool {
-  opaque
-  cut = theory.Cut { span, x: @point.offset.value(), side: @point.side }
-  @position.value() == position_of(beam, span).plus(cut.x)
-    and is_true_envelope(@shear, beam, combinations.for_forces, :inside(cut, :shear))
-    and is_true_envelope(@moment, beam, combinations.for_forces, :inside(cut, :moment))
-    and is_true_envelope(@deflection, beam, combinations.for_deflection, :inside(cut, :deflection))
-}
-
-pub spec fn are_true_of_span(
-  results: [PointResult],
-  beam: Beam,
-  combinations: CombinationSet,
-  span: Int,
-) -> Bool {
-  opaque
-  every result in results { result.is_true_of(beam, combinations, span) }
 }
 
 pub spec fn SupportResult.is_true_of(self, beam: Beam, combinations: CombinationSet) -> Bool {
@@ -227,43 +194,6 @@ fn Analysis.pulls_down(self, support: SupportResult, use: Use) -> Bool {
 
   proof lowest_decides_uplift(force, @beam, @combinations.for_uplift(use), support.index)
   force.lowest.value.sign() < 0
-}
-
-// The results at a span's usual points and at its peaks, from left to right.
-fn span_rows(
-  beam: Beam,
-  combinations: CombinationSet,
-  span: SolvedSpan,
-  divisions: Divisions,
-) -> List<PointResult> {
-  proved require span.is_of(beam)
-  claim are_true_of_span(result, beam, combinations, span.index)
-
-  usual = points_of(beam.spans[span.index], divisions)
-  var rows = span_results(beam, combinations, span, usual)
-  peaks = missing_peaks(beam, combinations, span, rows)
-  rows.append(span_results(beam, combinations, span, peaks))
-  rows.sort_with((a, b) => a.point.offset.is_below(b.point.offset))
-  rows
-}
-
-fn span_results(
-  beam: Beam,
-  combinations: CombinationSet,
-  span: SolvedSpan,
-  points: [Point],
-) -> List<PointResult> {
-  proved require span.is_of(beam)
-  claim result.map(each => each.point) == points
-  claim are_true_of_span(result, beam, combinations, span.index)
-
-  points.map(point => PointResult {
-    point,
-    position: span.origin.plus(point.offset),
-    shear: span.envelope_at(beam, combinations.for_forces, point, :shear),
-    moment: span.envelope_at(beam, combinations.for_forces, point, :moment),
-    deflection: span.envelope_at(beam, combinations.for_deflection, point, :deflection),
-  })
 }
 
 // The span's worst deflection under each combination by itself, among its points and its whole

@@ -1,7 +1,7 @@
-import ./beam { Load, Span }
 import ./beam_file
 import ./drawn { FewDivisions, Multipliers, combination_lines, tenths }
 import ./envelope { Extreme }
+import ./miniature { Sixths, miniature, with_every_millimeter }
 import ./model { ShortSketch, Solution, Spot, is_close, long_sketch }
 import ./ratio { float_of }
 
@@ -95,116 +95,6 @@ test "spans that differ by many orders of magnitude lose no accuracy" {
   analysis = analyze_file(file, 1)
   expect analysis.spans[1][0].moment.lowest.value.to_fixed(12) == "-24.000000000000"
   expect analysis.supports[2].force.highest.value.to_fixed(12) == "9.000000000000"
-}
-
-// The length of a sketch's unit, in sixths of a millimeter. Its supports and loads then fall both
-// on and off whole millimeters, and some of its spans are shorter than one.
-type Sixths = Int where 1 <= it <= 48
-
-// The same beam, so small that every millimeter of it can be tried.
-fn miniature(beam: Beam, sixths: Sixths) -> Beam {
-  unit = Ratio(sixths, 6000)
-  spans = beam.spans.map(span => Span {
-    ..span,
-    length: span.length.times(unit),
-    dead: span.dead.map(load => shrunk(load, unit)),
-    live: span.live.map(load => shrunk(load, unit)),
-  })
-
-  Beam(spans, beam.supports)
-}
-
-fn shrunk(load: Load, unit: Ratio) -> Load {
-  match load {
-    :point(force, at) => :point(force, at.times(unit))
-    :uniform(intensity, from, to) =>
-      :uniform(intensity.over(unit), from.times(unit), to.times(unit))
-  }
-}
-
-// The span's usual points, and its other places that are whole millimeters along the beam.
-fn with_every_millimeter(usual: [Point], origin: Ratio, length: Ratio) -> List<Point> {
-  var points = copy usual, millimeters = 0
-  while Ratio(millimeters, 1000).is_below(origin.plus(length)) {
-    offset = Ratio(millimeters, 1000).minus(origin)
-    if offset.sign() > 0 and not usual.any(point => point.offset.equals(offset)) {
-      points.push(Point { offset, side: :left })
-    }
-
-    millimeters += 1
-  }
-
-  points.sort_with((a, b) => a.offset.is_below(b.offset))
-  points
-}
-
-// For shear, moment and deflection in turn: the highest value, and the lowest one negated.
-fn severities(result: PointResult) -> List<Ratio> {
-  [result.shear, result.moment, result.deflection].flat_map(envelope => [
-    envelope.highest.value,
-    envelope.lowest.value.negated(),
-  ])
-}
-
-fn first_worst(results: [PointResult], which: Size) -> PointResult {
-  var worst = results[0]
-  for result in results {
-    if severities(worst)[which].is_below(severities(result)[which]) { worst = result }
-  }
-
-  worst
-}
-
-fn expect_peaks(file: Str, sixths: Sixths, divisions: Divisions) {
-  problem = beam_file.parse(file)
-  beam = miniature(problem.beam, sixths)
-  analysis = analyze(beam, problem.combinations, divisions)
-  solver.solve(beam, (span, _) => {
-    rows = analysis.spans[span.index]
-    usual = points_of(beam.spans[span.index], divisions)
-    places = with_every_millimeter(usual, span.origin, beam.spans[span.index].length)
-    tried = span_results(beam, problem.combinations, span, places)
-
-    // No millimeter is worse than the span's worst row, even in shear.
-    for which in 0..6 {
-      expect severities(first_worst(rows, which))[which]
-        .equals(severities(first_worst(tried, which))[which])
-    }
-
-    // The rows are the usual ones and the four peaks, in order, and no others.
-    peaks = [2, 3, 4, 5].map(which => first_worst(tried, which).point)
-    expect rows.map(row => row.point)
-      == places.filter(place => usual.has(place) or peaks.has(place))
-  })
-}
-
-test "a span's rows have the peaks that trying every millimeter finds" (
-  sketch: ShortSketch,
-  multipliers: [Multipliers; 2],
-  sixths: Sixths,
-  divisions: FewDivisions,
-) {
-  if sketch.solve(1.0, 1.0, 0) is none { return }
-  expect_peaks(sketch.file() + combination_lines(multipliers), sixths, divisions)
-}
-
-test "a span's rows have the true peaks when every span has both types of load" (
-  seed: u64,
-  sixths: Sixths,
-  divisions: FewDivisions,
-) {
-  combinations = "combination a dead 1.35 live 1.5\ncombination b dead 0.9 live -0.3"
-  expect_peaks(long_sketch(6, seed).file() + combinations, sixths, divisions)
-}
-
-test "a span's rows have the true peaks when deflection has combinations of its own" (
-  seed: u64,
-  multipliers: [Multipliers; 3],
-  sixths: Sixths,
-  divisions: FewDivisions,
-) {
-  file = long_sketch(4, seed).file() + combination_lines(multipliers, service: [0, 2])
-  expect_peaks(file, sixths, divisions)
 }
 
 // Every arrangement at every one of these points, as (value, offset), from left to right.

@@ -289,7 +289,7 @@ fn Expected.usual_rows(self) -> List<Row> {
 }
 
 // Adds the table's other rows: at most four a span, in order and at whole millimeters. Floats can't
-// tell which millimeter is the very worst, so analysis.tests checks that.
+// tell which millimeter is the very worst, so rows.tests checks that.
 fn Expected.with_peaks(self, usual: [Row], along: Table) -> List<Row> {
   var rows = List<Row>(), next = 0, added = List.filled(@sketch.spans.size, 0)
   for cells in along.rows {

@@ -1,8 +1,7 @@
-// Finds where a span's moment and deflection are worst, among its points and every whole millimeter
-// along the beam. Shear needs no search, as it's straight from each point to the next.
+// Finds where a span's moment or deflection is worst. A caller has a Peak consider the span's
+// points, and then search the whole millimeters in each gap between its loads.
 import big { Integer }
-import ./analysis { PointResult }
-import ./beam { Beam, Combination, CombinationSet, Combinations }
+import ./beam { Beam, Combination, Combinations }
 import ./effect { Effect }
 import ./envelope { Envelope }
 import ./points { Point, points_of }
@@ -15,35 +14,10 @@ import ./solved_span { SolvedSpan }
 const millimeters_per_meter = 1000
 
 // `severity` is the value for the highest of a quantity, and its negative for the lowest.
-type Peak { offset: Ratio, severity: Ratio }
+pub data Peak { offset: Ratio, severity: Ratio }
 
 // The worst places so far for one quantity.
-type Peaks { highest: Peak, lowest: Peak }
-
-// Returns the places of the four peaks, less those that `rows` already has.
-pub fn missing_peaks(
-  beam: Beam,
-  combinations: CombinationSet,
-  span: SolvedSpan,
-  rows: [PointResult],
-) -> List<Point> {
-  var moment = Peaks.among(rows, row => row.moment)
-  var deflection = Peaks.among(rows, row => row.deflection)
-  for gap in gaps_of(beam, span) {
-    series = gap.series(beam, span)
-    moment.search(gap.curve(series.moment), combinations.for_forces)
-    deflection.search(gap.curve(series.deflection), combinations.for_deflection)
-  }
-
-  var missing = List<Point>()
-  for peak in [moment.highest, moment.lowest, deflection.highest, deflection.lowest] {
-    is_known = rows.any(row => row.point.offset.equals(peak.offset))
-      or missing.any(point => point.offset.equals(peak.offset))
-    if not is_known { missing.push(Point { offset: peak.offset, side: :left }) }
-  }
-
-  missing
-}
+pub data Peaks { highest: Peak, lowest: Peak }
 
 // Returns, for each combination by itself, the leftmost offset at which the span moves furthest, up
 // or down. `points` have to include each place where the load changes.
@@ -77,18 +51,7 @@ pub fn furthest_offsets(
   peaks.map(peak => peak.offset)
 }
 
-fn Peaks.among(rows: [PointResult], envelope_of: fn(PointResult) -> read Envelope) -> Peaks {
-  var peaks = Peaks.at(rows[0].point.offset, envelope_of(rows[0]))
-  for row in rows[1..] {
-    here = Peaks.at(row.point.offset, envelope_of(row))
-    peaks.highest.consider(here.highest)
-    peaks.lowest.consider(here.lowest)
-  }
-
-  peaks
-}
-
-fn Peaks.at(offset: Ratio, envelope: Envelope) -> Peaks {
+pub fn Peaks.at(offset: Ratio, envelope: Envelope) -> Peaks {
   Peaks {
     highest: Peak { offset, severity: envelope.highest.value },
     lowest: Peak { offset, severity: envelope.lowest.value.negated() },
@@ -96,7 +59,7 @@ fn Peaks.at(offset: Ratio, envelope: Envelope) -> Peaks {
 }
 
 // Keeps the worse of the two, or in a tie the one on the left.
-fn Peak.consider(edit self, other: Peak) {
+pub fn Peak.consider(edit self, other: Peak) {
   is_worse = if other.offset.is_below(@offset) {
     not other.severity.is_below(@severity)
   } else {
@@ -107,10 +70,10 @@ fn Peak.consider(edit self, other: Peak) {
 }
 
 // The whole millimeters between two places: one at the offset `first`, and `steps` more after it.
-type Gap { first: Ratio, steps: Integer }
+pub type Gap { first: Ratio, steps: Integer }
 
 // From each place where the load changes to the next, the curves are polynomials.
-fn gaps_of(beam: Beam, span: SolvedSpan) -> List<Gap> {
+pub fn gaps_of(beam: Beam, span: SolvedSpan) -> List<Gap> {
   changes = points_of(beam.spans[span.index], 1)
   var gaps = List<Gap>()
   for index in 1..changes.size {
@@ -121,7 +84,7 @@ fn gaps_of(beam: Beam, span: SolvedSpan) -> List<Gap> {
   gaps
 }
 
-fn Gap.series(self, beam: Beam, span: SolvedSpan) -> Series {
+pub fn Gap.series(self, beam: Beam, span: SolvedSpan) -> Series {
   place = Place { span: span.index, offset: @first, side: :left }
   series_at(beam, span.start, place, Ratio(1, millimeters_per_meter))
 }
@@ -140,14 +103,14 @@ fn in_meters(millimeters: Integer) -> Ratio {
 
 // One quantity along a gap. The search is in whole numbers, so the quantity is `stretch` over
 // `denominator`.
-type Curve { first: Ratio, stretch: Stretch, denominator: Integer }
+pub type Curve { first: Ratio, stretch: Stretch, denominator: Integer }
 
-fn Gap.curve(self, terms: [Effect; 5]) -> Curve {
+pub fn Gap.curve(self, terms: [Effect; 5]) -> Curve {
   denominator = lcm(terms.map(term => term.denominator))
   Curve { first: @first, stretch: stretch_of(terms, denominator, copy @steps), denominator }
 }
 
-fn Peaks.search(edit self, curve: Curve, combinations: Combinations) {
+pub fn Peaks.search(edit self, curve: Curve, combinations: Combinations) {
   @highest.search(curve, combinations, 1)
   @lowest.search(curve, combinations, -1)
 }

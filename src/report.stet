@@ -1,12 +1,13 @@
 // Lays an analysis out as text. Spans and supports are numbered from 1.
 import big { Integer }
 import unicode { Align, format_table }
-import ./analysis { Analysis, PointResult }
+import ./analysis { Analysis }
 import ./beam { Combination, CombinationSet }
 import ./envelope { Envelope, Extreme }
 import ./limits { Check, needed_factor }
-import ./ratio { Ratio, max_exponent }
 import ./number_list
+import ./ratio { Ratio, max_exponent }
+import ./rows { PointResult }
 import ./warnings { warnings_about }
 
 pub type Decimals = Int where 0 <= it <= max_exponent
