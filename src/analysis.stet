@@ -4,11 +4,10 @@ part proofs/analysis
 import ./balance { Balance }
 import ./beam { Beam, Combination, CombinationSet, Combinations, Use }
 import ./effect { Effect }
-import ./envelope { Envelope, Extreme }
-import ./limits { Check, Limit, are_true_worsts, check_bays, limited_combinations }
+import ./envelope { Envelope }
+import ./limits { Check, Limit, LimitChecker }
 import ./loading { Loading, all_live_alone, dead_alone, loading_of }
-import ./peaks { furthest_offsets }
-import ./points { Divisions, Point, points_of }
+import ./points { Divisions }
 import ./ratio { Ratio }
 import ./rational { Rational, whole }
 import ./rows { PointResult, are_true_of_span, span_rows }
@@ -33,10 +32,6 @@ pub data SupportResult {
   moment: Envelope?,
   service_force: Envelope?,
 }
-
-// The furthest that one combination moves one place, up or down, and the arrangement that does it.
-// `offset` is from the left end of the span, and `position` from that of the beam.
-pub data Deflection { span: Size, offset: Ratio, position: Ratio, value: Ratio, loaded: List<Bool> }
 
 // All that the report prints. Only this module can make one, and it has to prove these claims.
 pub type Analysis {
@@ -95,18 +90,6 @@ pub spec fn SupportResult.is_true_of(self, beam: Beam, combinations: Combination
     }
 }
 
-// The named spans give exactly this deflection there, and no arrangement gives a larger one.
-pub spec fn Deflection.is_true_of(self, beam: Beam, combination: Combination) -> Bool {
-  opaque
-  gauge = Gauge.inside(theory.Cut { span: @span, x: @offset.value(), side: :left }, :deflection)
-  @position.value() == position_of(beam, @span).plus(@offset.value())
-    and @value.value() == true_value(beam, loading_of(combination, @loaded), gauge)
-    and every loaded: [Bool] {
-      other = true_value(beam, loading_of(combination, loaded), gauge)
-      not @value.value().abs().is_below(other.abs())
-    }
-}
-
 // Those of the first `count` supports that aren't free.
 pub spec fn real_supports(beam: Beam, count: Int) -> [Int] {
   range_list(0, count).filter(support => beam.supports.get(support) is not some(:free))
@@ -124,8 +107,7 @@ pub fn analyze(
   var balance = Balance.of_loads(beam)
   total_load = unfactored(balance.force.times(Ratio(-1)))
 
-  limited = limited_combinations(limits)
-  var worsts = List<List<Deflection>>()
+  var checker = LimitChecker(limits)
   var spans = List<List<PointResult>>(), supports = List<SupportResult>(), previous_end = Section {}
   for index in 0..beam.spans.size {
     invariant is_arriving(previous_end, beam, index), solver.is_solvable_up_to(beam, index)
@@ -133,7 +115,7 @@ pub fn analyze(
     invariant every done, results in spans { are_true_of_span(results, beam, combinations, done) }
     invariant are_first_supports(supports, beam, combinations, index)
     invariant has_first_supports(balance, beam, index)
-    invariant worsts.size == index, are_true_worsts(worsts, beam, limited)
+    invariant checker.has_first_spans(beam, index)
 
     start = solver.start_of_span(beam, index, previous_end)
     span = SolvedSpan { index, origin: positions[index], start }
@@ -143,7 +125,7 @@ pub fn analyze(
     }
 
     spans.push(span_rows(beam, combinations, span, divisions))
-    worsts.push(worst_deflections(beam, limited, span, divisions))
+    checker.add_span(beam, span, divisions)
     previous_end = cross_span(beam, index, span.start)
   }
 
@@ -155,7 +137,7 @@ pub fn analyze(
 
   if not balance.is_exact() { panic("the support forces don't balance the loads") }
   proof has_one_solution(beam)
-  checks = check_bays(beam, limits, limited, worsts)
+  checks = checker.checks(beam)
   Analysis { beam, combinations, spans, supports, total_load, checks }
 }
 
@@ -194,52 +176,6 @@ fn Analysis.pulls_down(self, support: SupportResult, use: Use) -> Bool {
 
   proof lowest_decides_uplift(force, @beam, @combinations.for_uplift(use), support.index)
   force.lowest.value.sign() < 0
-}
-
-// The span's worst deflection under each combination by itself, among its points and its whole
-// millimeters. In a tie it's the leftmost, and then the downward one.
-fn worst_deflections(
-  beam: Beam,
-  combinations: [Combination],
-  span: SolvedSpan,
-  divisions: Divisions,
-) -> List<Deflection> {
-  proved require span.is_of(beam)
-  claim result.size == combinations.size
-  claim every index, worst in result {
-    worst.span == span.index and worst.is_true_of(beam, combinations[index])
-  }
-
-  if combinations.is_empty() { return [] }
-
-  // The span's other points are its peaks, which are at whole millimeters.
-  usual = points_of(beam.spans[span.index], divisions)
-  offsets = furthest_offsets(beam, combinations, span, usual)
-  List.filled_by(combinations.size, index => {
-    deflection_at(beam, combinations[index], span, offsets[index])
-  })
-}
-
-fn deflection_at(
-  beam: Beam,
-  combination: Combination,
-  span: SolvedSpan,
-  offset: Ratio,
-) -> Deflection {
-  proved require span.is_of(beam)
-  claim result.span == span.index and result.is_true_of(beam, combination)
-
-  envelope = span.envelope_at(beam, [combination], Point { offset, side: :left }, :deflection)
-  spec cut = theory.Cut { span: span.index, x: offset.value(), side: :left }
-  proof larger_end_is_furthest(envelope, beam, combination, :inside(cut, :deflection))
-  Envelope { highest, lowest } = envelope
-  Extreme { value, loaded, .. } = if highest.value.abs().is_below(lowest.value.abs()) {
-    lowest
-  } else {
-    highest
-  }
-
-  Deflection { span: span.index, offset, position: span.origin.plus(offset), value, loaded }
 }
 
 fn unfactored(force: Effect) -> Unfactored {

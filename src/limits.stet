@@ -1,15 +1,40 @@
-// Limits on deflection, and whether each bay meets them. Deflections are in m.
-import ./analysis { Deflection }
+// Limits on deflection: finds each bay's worst, and then whether that's allowed. Deflections are
+// in m.
+part proofs/limits
+
 import ./bays { Bay, bays_of }
 import ./beam { Beam, Combination, Positive }
+import ./envelope { Envelope, Extreme }
+import ./loading { loading_of }
+import ./peaks { Peak, Peaks, gaps_of }
+import ./points { Divisions, Point, points_of }
 import ./ratio { Ratio }
 import ./rational { Rational, fraction, whole }
+import ./solved_span { SolvedSpan }
+import ./theory { Gauge, position_of }
+import ./truth { is_true_envelope, true_value }
 
 // `span/N` or `D mm`.
 pub type Allowance = span_over(Positive) | millimeters(Positive)
 
 // `text` is the allowance as the file wrote it.
 pub data Limit { combination: Combination, allowance: Allowance, text: Text }
+
+// The furthest that one combination moves one place, up or down, and the arrangement that does it.
+// `offset` is from the left end of the span, and `position` from that of the beam.
+pub data Deflection { span: Size, offset: Ratio, position: Ratio, value: Ratio, loaded: List<Bool> }
+
+// The named spans give exactly this deflection there, and no arrangement gives a larger one.
+pub spec fn Deflection.is_true_of(self, beam: Beam, combination: Combination) -> Bool {
+  opaque
+  gauge = Gauge.inside(theory.Cut { span: @span, x: @offset.value(), side: :left }, :deflection)
+  @position.value() == position_of(beam, @span).plus(@offset.value())
+    and @value.value() == true_value(beam, loading_of(combination, @loaded), gauge)
+    and every loaded: [Bool] {
+      other = true_value(beam, loading_of(combination, loaded), gauge)
+      not @value.value().abs().is_below(other.abs())
+    }
+}
 
 // One limit on one bay.
 pub data Check { bay: Bay, limit: Limit, worst: Deflection }
@@ -20,58 +45,148 @@ pub spec fn Check.is_true_of(self, beam: Beam) -> Bool {
     and @worst.is_true_of(beam, @limit.combination)
 }
 
-// `worsts` has each span's worst deflection under each of `combinations`.
-pub spec fn are_true_worsts(
-  worsts: [List<Deflection>],
-  beam: Beam,
-  combinations: [Combination],
-) -> Bool {
-  every span, own in worsts {
-    own.size == combinations.size and every index, worst in own {
-      worst.span == span and worst.is_true_of(beam, combinations[index])
-    }
+// One combination's worst deflection in each span so far.
+type Tracker { combination: Combination, worsts: List<Deflection> = [] }
+
+// `tracker` is an index. The search is slow, so limits on the same combination share a tracker.
+type TrackedLimit { limit: Limit, tracker: Size }
+
+// Is given each span from left to right, as it's solved, and then checks every bay.
+pub type LimitChecker { limits: List<TrackedLimit>, trackers: List<Tracker> }
+  claim every tracked in @limits {
+    tracked.tracker < @trackers.size
+      and @trackers[tracked.tracker].combination == tracked.limit.combination
   }
+
+pub spec fn LimitChecker.has_first_spans(self, beam: Beam, count: Int) -> Bool {
+  every tracker in @trackers { tracker.has_first_spans(beam, count) }
 }
 
-// The combinations that have limits, once each.
-pub fn limited_combinations(limits: [Limit]) -> List<Combination> {
-  var combinations = List<Combination>()
-  for limit in limits { combinations.push_unique(limit.combination) }
-  combinations
+pub fn LimitChecker.new(limits: [Limit]) -> LimitChecker {
+  claim every beam: Beam { result.has_first_spans(beam, 0) }
+
+  var tracked = List<TrackedLimit>(), trackers = List<Tracker>()
+  for limit in limits {
+    tracker = trackers.find_where(each => each.combination == limit.combination) else trackers.size
+    if tracker == trackers.size { trackers.push(Tracker { combination: limit.combination }) }
+    tracked.push(TrackedLimit { limit, tracker })
+  }
+
+  LimitChecker { limits: tracked, trackers }
 }
 
-// Returns the bays' checks from left to right, with each bay's in the order of `limits`.
-pub fn check_bays(
-  beam: Beam,
-  limits: [Limit],
-  combinations: [Combination],
-  worsts: [List<Deflection>],
-) -> List<Check> {
-  proved require worsts.size == beam.spans.size, are_true_worsts(worsts, beam, combinations)
+pub fn LimitChecker.add_span(edit self, beam: Beam, span: SolvedSpan, divisions: Divisions) {
+  proved require span.is_of(beam), @has_first_spans(beam, span.index)
+  claim @has_first_spans(beam, span.index + 1)
+
+  worsts = worst_deflections(beam, @trackers.map(each => each.combination), span, divisions)
+  for index, worst in worsts { @trackers[index].worsts.push(worst) }
+}
+
+// Returns the bays' checks from left to right, with each bay's in the order of the limits.
+pub fn LimitChecker.checks(self, beam: Beam) -> List<Check> {
+  proved require @has_first_spans(beam, beam.spans.size)
   claim every check in result { check.is_true_of(beam) }
 
   var checks = List<Check>()
   for bay in bays_of(beam) {
-    for limit in limits {
-      index = combinations.find(limit.combination) else panic("each limit's is among them")
-      checks.push(Check { bay, limit, worst: worsts[worst_span(bay, worsts, index)][index] })
+    for TrackedLimit { limit, tracker } in @limits {
+      checks.push(Check { bay, limit, worst: @trackers[tracker].worst_in(bay) })
     }
   }
 
   checks
 }
 
-// Of spans that tie, this is the first.
-fn worst_span(bay: Bay, worsts: [List<Deflection>], index: Size) -> Size {
-  proved require bay.left < bay.right
-  claim bay.left <= result < bay.right
+// Of spans that tie, this is the first's.
+fn Tracker.worst_in(self, bay: Bay) -> Deflection {
+  proved require bay.left < bay.right <= @worsts.size
+  claim any span in bay.left..bay.right { result == @worsts[span] }
 
   var worst = bay.left
   for span in bay.left + 1..bay.right {
-    if worsts[worst][index].value.abs().is_below(worsts[span][index].value.abs()) { worst = span }
+    if @worsts[worst].value.abs().is_below(@worsts[span].value.abs()) { worst = span }
   }
 
-  worst
+  @worsts[worst]
+}
+
+// The span's worst deflection under each combination by itself, among its points and its whole
+// millimeters. In a tie it's the leftmost, and then the downward one.
+fn worst_deflections(
+  beam: Beam,
+  combinations: [Combination],
+  span: SolvedSpan,
+  divisions: Divisions,
+) -> List<Deflection> {
+  proved require span.is_of(beam)
+  claim result.size == combinations.size
+  claim every index, worst in result {
+    worst.span == span.index and worst.is_true_of(beam, combinations[index])
+  }
+
+  if combinations.is_empty() { return [] }
+
+  // The span's other points are its peaks, which are at whole millimeters.
+  usual = points_of(beam.spans[span.index], divisions)
+  offsets = furthest_offsets(beam, combinations, span, usual)
+  List.filled_by(combinations.size, index => {
+    deflection_at(beam, combinations[index], span, offsets[index])
+  })
+}
+
+// Returns, for each combination by itself, the leftmost offset at which the span moves furthest, up
+// or down. `points` have to include each place where the load changes.
+fn furthest_offsets(
+  beam: Beam,
+  combinations: [Combination],
+  span: SolvedSpan,
+  points: [Point],
+) -> List<Ratio> {
+  claim result.size == combinations.size
+
+  // No movement is less than none, so this stands only if the left end is the answer.
+  var peaks = List.filled(combinations.size, Peak { offset: Ratio(0), severity: Ratio(0) })
+  for point in points {
+    effect = span.effect_at(beam, point, :deflection)
+    for index, combination in combinations {
+      here = Peaks.at(point.offset, Envelope.of(effect, [combination]))
+      peaks[index].consider(here.highest)
+      peaks[index].consider(here.lowest)
+    }
+  }
+
+  for gap in gaps_of(beam, span) {
+    curve = gap.curve(gap.series(beam, span).deflection)
+    for index, combination in combinations {
+      peaks[index].search(curve, [combination], 1)
+      peaks[index].search(curve, [combination], -1)
+    }
+  }
+
+  peaks.map(peak => peak.offset)
+}
+
+fn deflection_at(
+  beam: Beam,
+  combination: Combination,
+  span: SolvedSpan,
+  offset: Ratio,
+) -> Deflection {
+  proved require span.is_of(beam)
+  claim result.span == span.index and result.is_true_of(beam, combination)
+
+  envelope = span.envelope_at(beam, [combination], Point { offset, side: :left }, :deflection)
+  spec cut = theory.Cut { span: span.index, x: offset.value(), side: :left }
+  proof larger_end_is_furthest(envelope, beam, combination, :inside(cut, :deflection))
+  Envelope { highest, lowest } = envelope
+  Extreme { value, loaded, .. } = if highest.value.abs().is_below(lowest.value.abs()) {
+    lowest
+  } else {
+    highest
+  }
+
+  Deflection { span: span.index, offset, position: span.origin.plus(offset), value, loaded }
 }
 
 pub spec fn Check.allows(self) -> Rational {

@@ -1,10 +1,10 @@
 // Finds where a span's moment or deflection is worst. A caller has a Peak consider the span's
 // points, and then search the whole millimeters in each gap between its loads.
 import big { Integer }
-import ./beam { Beam, Combination, Combinations }
+import ./beam { Beam, Combinations }
 import ./effect { Effect }
 import ./envelope { Envelope }
-import ./points { Point, points_of }
+import ./points { points_of }
 import ./quartic { Quartic }
 import ./ratio { Ratio, exact_quotient, lcm }
 import ./search { Stretch, Weights }
@@ -18,38 +18,6 @@ pub data Peak { offset: Ratio, severity: Ratio }
 
 // The worst places so far for one quantity.
 pub data Peaks { highest: Peak, lowest: Peak }
-
-// Returns, for each combination by itself, the leftmost offset at which the span moves furthest, up
-// or down. `points` have to include each place where the load changes.
-pub fn furthest_offsets(
-  beam: Beam,
-  combinations: [Combination],
-  span: SolvedSpan,
-  points: [Point],
-) -> List<Ratio> {
-  claim result.size == combinations.size
-
-  // No movement is less than none, so this stands only if the left end is the answer.
-  var peaks = List.filled(combinations.size, Peak { offset: Ratio(0), severity: Ratio(0) })
-  for point in points {
-    effect = span.effect_at(beam, point, :deflection)
-    for index, combination in combinations {
-      here = Peaks.at(point.offset, Envelope.of(effect, [combination]))
-      peaks[index].consider(here.highest)
-      peaks[index].consider(here.lowest)
-    }
-  }
-
-  for gap in gaps_of(beam, span) {
-    curve = gap.curve(gap.series(beam, span).deflection)
-    for index, combination in combinations {
-      peaks[index].search(curve, [combination], 1)
-      peaks[index].search(curve, [combination], -1)
-    }
-  }
-
-  peaks.map(peak => peak.offset)
-}
 
 pub fn Peaks.at(offset: Ratio, envelope: Envelope) -> Peaks {
   Peaks {
@@ -117,7 +85,7 @@ pub fn Peaks.search(edit self, curve: Curve, combinations: Combinations) {
 
 // Considers the millimeter at which the quantity times `direction` is highest. The multipliers are
 // made whole by a denominator of their own.
-fn Peak.search(edit self, curve: Curve, combinations: Combinations, direction: Int) {
+pub fn Peak.search(edit self, curve: Curve, combinations: Combinations, direction: Int) {
   denominator = lcm(combinations.flat_map(each => [each.dead.denominator, each.live.denominator]))
   scale = curve.denominator.mul(denominator)
   weightings = combinations.map(combination => Weights {

@@ -79,23 +79,3 @@ proof fn lowest_decides_uplift(
   unfold is_true_envelope(force, beam, combinations, :support_force(support))
   unfold ever_pulls_down(beam, combinations, support)
 }
-
-proof fn larger_end_is_furthest(
-  envelope: Envelope,
-  beam: Beam,
-  combination: Combination,
-  gauge: Gauge,
-) {
-  spec (highest, lowest) = (envelope.highest.value.value(), envelope.lowest.value.value())
-  spec larger = if highest.abs().is_below(lowest.abs()) { lowest } else { highest }
-
-  require is_true_envelope(envelope, beam, [combination], gauge)
-
-  claim highest == true_value(beam, loading_of(combination, envelope.highest.loaded), gauge)
-  claim lowest == true_value(beam, loading_of(combination, envelope.lowest.loaded), gauge)
-  claim every loaded: [Bool] {
-    not larger.abs().is_below(true_value(beam, loading_of(combination, loaded), gauge).abs())
-  } by {
-    rational.size_between(lowest, true_value(beam, loading_of(combination, loaded), gauge), highest)
-  }
-}
