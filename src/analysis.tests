@@ -2,7 +2,7 @@ import ./beam_file
 import ./drawn { Multipliers, combination_lines, tenths }
 import ./envelope { Extreme }
 import ./model { ShortSketch, Solution, Spot, is_close }
-import ./ratio { float_of }
+import ./ratio { Ratio, float_of }
 
 fn analyze_file(file: Str, divisions: Divisions) -> Analysis {
   problem = beam_file.parse(file)

@@ -98,7 +98,7 @@ pub fn LimitChecker.checks(self, beam: Beam) -> List<Check> {
   checks
 }
 
-// Of spans that tie, this is the first's.
+// Of spans that tie, the first has the bay's worst.
 fn Tracker.worst_in(self, bay: Bay) -> Deflection {
   proved require bay.left < bay.right <= @worsts.size
   claim any span in bay.left..bay.right { result == @worsts[span] }
