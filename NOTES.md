@@ -44,7 +44,8 @@ In rules 1, 2 and 7, a combination is one that counts for that quantity, as READ
   span, and ±10 kN as two.
 - Loads and multipliers may be negative or zero. The beam's own weight isn't added.
 - A point load at the very end of a span comes and goes with that span. The shear in a span's first
-  and last rows is taken just inside it, so it leaves out a load that goes straight into the support.
+  and last rows is taken just inside it, so it leaves out a load that goes straight into the
+  support.
 
 ### The report
 - When combinations tie, the first in the file is named. When points tie in the Peaks table, the

@@ -16,3 +16,7 @@ support free
 
 combination ULS dead 1.35 live 1.5
 combination relief dead 1.0 live 1.5
+service SLS dead 1 live 1
+service Q live 1
+limit SLS span/250
+limit Q span/360

@@ -39,6 +39,21 @@ test "a summary of 60 equal spans names their patterns briefly" with scenarios {
   expect run("- --summary --divisions 2", file) == CommandResult { stdout: expected }
 }
 
+const readme: [u8] = embed "../../README.md"
+const floor_example: [u8] = embed "../../examples/floor.beam"
+
+// As README.md shows a file or an output.
+fn indented(text: Str) -> Text {
+  text.lines().map(line => if line.is_empty() { "\n" } else { "    {line}\n" }).join("")
+}
+
+test "the example in README.md runs as shown" with scenarios {
+  file = floor_example.utf8() else panic("it's text")
+  result = run("- --summary", file)
+  expect result.exit_code == 0 and result.stderr == ""
+  for shown in [file, result.stdout] { expect readme.contains("\n\n{indented(shown)}\n") }
+}
+
 test "a summary ends with the uplift line, if a support has to pull down" with scenarios {
   (limit, exit_code, last_row) = each(
     ("", 0, "relief       2"),
