@@ -67,9 +67,8 @@ It prints this summary.
     3      Q            span/360   11.111  -6.216  15.500  2             0.560  ok
     All limits are met.
 
-So the worst moment is -174.099 kNm over the first column, under ULS with live load on spans 1 and
-2. The balcony comes closest to a limit, as its tip rises by 9.910 mm when only span 2 has live
-load.
+The worst moment is -174.099 kNm over the first column, under ULS with spans 1 and 2 loaded. The
+balcony comes closest to a limit, as its tip rises by 9.910 mm when only span 2 has live load.
 
 Leave out `--summary` to get the full report, which adds the support forces and the values all along
 the beam. Give `-` as the file to read standard input, and use `--help` to list the options.
